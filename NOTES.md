@@ -1,0 +1,28 @@
+# Notes
+
+## Open questions
+SPEC.md leaves these to us. Each has the answer that the program gives today.
+
+- **When is a sounding superseded?** Cell by cell, when a survey of a later date and of the same or
+  better quality covers that cell and has a sounding in it. Age alone never removes one, and two
+  surveys of the same day both count.
+- **Does coverage without a sounding count?** No. It gives no depth, so it supersedes nothing, and
+  doesn't make a cell surveyed. A sparse survey therefore leaves unknown cells between its soundings.
+- **Does a sounding outside its survey's coverage count?** Yes, as a known point. But it supersedes
+  nothing, and doesn't make its cell surveyed.
+- **What are the cells?** Squares of 10 m on one flat grid. The server knows no map projections, so
+  all surveys and routes have to use the same one.
+- **Can a committed survey be withdrawn?** No, since that could deepen the water with no review. But
+  it means that a survey with a wrong offset stays until a later one supersedes it.
+- **Is a review compulsory, or a second person?** No. SPEC.md says that a reviewer *can* list what
+  gets deeper.
+
+## Rules that must always hold
+1. Thinning never loses the shallowest sounding that still counts in a cell.
+2. A poorer survey never removes a shallow point that a better one found.
+3. Water that nobody has surveyed is always reported as unknown.
+4. Depths convert exactly, in whole centimeters. Nothing is rounded.
+5. A corridor's answer leaves out no cell that the corridor touches.
+6. A review lists everywhere that the survey makes the water deeper, and a commit never deepens
+   water that its review wouldn't have listed.
+7. A survey counts whole or not at all, and a confirmed one is never lost.
