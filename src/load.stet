@@ -1,0 +1,37 @@
+// The transaction in which one connection loads a survey. Nothing is saved until it's submitted.
+import time
+import ./rejection { Rejection }
+import ./survey { Header, Survey }
+
+// How far the first time zone to begin a day is ahead of UTC.
+const earliest_time_zone = 14h
+
+pub type Load = closed | open(Survey) | spoiled
+
+pub fn Load.begin(edit self, header: Header, now: Moment) {
+  if self is not :closed { fail Rejection.loading }
+
+  // A survey with a mistyped year would supersede every true one until then.
+  if header.date > time.date(now + earliest_time_zone) { fail Rejection.future }
+  self = :open(Survey(header))
+}
+
+// Call this whenever a request is refused. A client that sends ahead of its replies could otherwise
+// submit a survey that's missing its shallowest sounding.
+pub fn Load.spoil(edit self) {
+  if self is :open(_) { self = :spoiled }
+}
+
+// Ends the load, even if it was spoiled, and returns its survey.
+pub fn Load.finish(edit self) -> Survey {
+  match replace(edit self, :closed) {
+    :closed => fail Rejection.no_load
+    :spoiled => fail Rejection.spoiled
+    :open(survey) => survey
+  }
+}
+
+pub fn Load.roll_back(edit self) {
+  if self is :closed { fail Rejection.no_load }
+  self = :closed
+}

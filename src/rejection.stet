@@ -1,0 +1,15 @@
+// Why a request was refused. The client gets "ERR", the case's name and its explanation.
+pub table Rejection | explanation: Str {
+  command           | "there's no such command"
+  arguments         | "the command has the wrong number of arguments"
+  bad_name          | "a name is 1 to 64 lower-case letters, digits, dots, hyphens and underscores"
+  bad_date          | "a date is written YYYY-MM-DD"
+  bad_quality       | "a quality is A1, A2, B, C or D"
+  future            | "the survey's date hasn't come yet"
+  exists            | "a survey already has that name"
+  loading           | "a load is open, so SUBMIT or ROLLBACK first"
+  no_load           | "no load is open, so BEGIN first"
+  spoiled           | "a request was refused during this load, so it can't be submitted"
+  not_saved         | "the change couldn't be saved, and nothing was done"
+  unsure            | "the change may or may not have been saved, so check SURVEYS"
+}

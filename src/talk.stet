@@ -1,0 +1,80 @@
+// Handles one connection. Each request gets any number of rows, and then one line that begins with
+// OK or ERR. A write gets its OK only once it's safely on disk.
+import error
+import net
+import server/listener { Connection }
+import server/rules
+import ./load { Load }
+import ./protocol { Request }
+import ./rejection { Rejection }
+import ./rows
+import ./state { database, State }
+
+const max_line_size = 64 << 10
+
+pub const options: listener.Options = listener.Options {
+  idle_timeout: 10m,
+  request_read_timeout: 1m,
+  shutdown_timeout: 10s,
+  files_per_connection: 0,
+  memory_per_connection: 256 << 10,
+}
+
+type Session { load: Load = :closed }
+
+pub fn handle_connection(edit connection: Connection) {
+  var session = Session {}
+  loop {
+    connection.mark_idle()
+    line = connection.read_line(max_line_size)
+    session.respond(edit connection, protocol.parse(line)) catch Rejection(reason) {
+      session.load.spoil()
+      connection.send("ERR {reason.name} {reason.explanation}\n")
+
+      // The client may be speaking another protocol, so its later lines mustn't run as commands.
+      if reason is :command { return }
+    }
+  }
+}
+
+pub fn send_goodbye(socket: net.Conn, reason: listener.EndReason) {
+  match reason {
+    :full => _ = Net.write(socket, "ERR busy the server has no room for this connection\n")
+    :too_long => _ = Net.write(socket, "ERR too_long a line may have {max_line_size} bytes\n")
+    :draining | :idle | :stopped(_) | :closed | :aborted => {}
+  }
+}
+
+fn Session.respond(edit self, edit connection: Connection, request: Request) {
+  match request {
+    :begin(header) => {
+      database.state().check_name_is_free(header.name)
+      @load.begin(header, Clock.now())
+      connection.send("OK\n")
+    }
+    :submit => {
+      survey = Frozen.of(@load.finish())
+      revision = save(state => state.submit(survey))
+      connection.send("OK revision={revision}\n")
+    }
+    :rollback => {
+      @load.roll_back()
+      connection.send("OK\n")
+    }
+    :surveys => list_surveys(edit connection, database.state())
+  }
+}
+
+fn list_surveys(edit connection: Connection, state: State) {
+  for row in state.pending.all() { connection.send(rows.pending_row(row.value())) }
+
+  connection.send("OK revision={state.revision}\n")
+}
+
+// Runs `apply` as one change, and returns the revision that it made once that's on disk.
+fn save(apply: pure fn(edit State) -> Int fails Rejection uses nothing) -> Int {
+  database.change(rules.no_caller(), (state, _) => apply(edit state)) catch error.Error(failure) {
+    Log.line("can't save a change: {failure}")
+    fail if failure.had_no_effect() { Rejection.not_saved } else { Rejection.unsure }
+  }
+}
