@@ -16,6 +16,14 @@ pub fn Load.begin(edit self, header: Header, now: Moment) {
   self = :open(Survey(header))
 }
 
+pub fn Load.survey(edit self) -> edit Survey fails Rejection {
+  match edit self {
+    :closed => fail Rejection.no_load
+    :spoiled => fail Rejection.spoiled
+    :open(survey) => survey
+  }
+}
+
 // Call this whenever a request is refused. A client that sends ahead of its replies could otherwise
 // submit a survey that's missing its shallowest sounding.
 pub fn Load.spoil(edit self) {
@@ -27,7 +35,7 @@ pub fn Load.finish(edit self) -> Survey {
   match replace(edit self, :closed) {
     :closed => fail Rejection.no_load
     :spoiled => fail Rejection.spoiled
-    :open(survey) => survey
+    :open(survey) => if survey.soundings.is_empty() { fail Rejection.no_soundings } else { survey }
   }
 }
 

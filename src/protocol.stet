@@ -1,18 +1,32 @@
 // Parses a line into a request. README.md lists the commands.
 import time
+import ./grid { Block, Coordinate, Meters, Point }
 import ./rejection { Rejection }
-import ./survey { Header, Name, Quality }
+import ./survey { Header, Name, Quality, Reading }
 
-pub type Request = begin(Header) | submit | rollback | surveys
+pub type Request =
+  | begin(Header)
+  | cover(Block)
+  | sound(List<(Point, Reading)>)
+  | submit
+  | rollback
+  | surveys
 
 pub fn parse(line: [u8]) -> Request {
   text = line.utf8() else fail Rejection.command
-  match text.words().list()[..] {
-    ["BEGIN", name, date, quality] => :begin(Header {
+  words = text.words().list()
+  match words[..] {
+    ["BEGIN", name, date, quality, offset] => :begin(Header {
       name: parse_name(name),
       date: parse_date(date),
       quality: parse_quality(quality),
+      offset: parse_reading(offset),
     })
+    ["COVER", west, south, east, north] => :cover(
+      Block.between(parse_point(west, south), parse_point(east, north))
+        else fail Rejection.bad_block
+    )
+    ["SOUND", _, ..] => :sound(parse_soundings(words[1..]))
     ["SUBMIT"] => :submit
     ["ROLLBACK"] => :rollback
     ["SURVEYS"] => :surveys
@@ -21,7 +35,9 @@ pub fn parse(line: [u8]) -> Request {
   }
 }
 
-fn is_command(word: Str) -> Bool { word is "BEGIN" | "SUBMIT" | "ROLLBACK" | "SURVEYS" }
+fn is_command(word: Str) -> Bool {
+  word is "BEGIN" | "COVER" | "SOUND" | "SUBMIT" | "ROLLBACK" | "SURVEYS"
+}
 
 fn parse_name(word: Str) -> Name { Name.of(word) else fail Rejection.bad_name }
 
@@ -29,4 +45,24 @@ fn parse_date(word: Str) -> time.Date { time.Date.read(word) else fail Rejection
 
 fn parse_quality(word: Str) -> Quality {
   Quality.all.first_where(quality => quality.label == word) else fail Rejection.bad_quality
+}
+
+fn parse_soundings(words: [Str]) -> List<(Point, Reading)> {
+  words.chunks(3).map(chunk => {
+    [east, north, reading] = chunk else fail Rejection.arguments
+    (parse_point(east, north), parse_reading(reading))
+  })
+}
+
+fn parse_point(east: Str, north: Str) -> Point {
+  Point { east: parse_coordinate(east), north: parse_coordinate(north) }
+}
+
+fn parse_coordinate(word: Str) -> Coordinate {
+  Coordinate.of(Meters.read(word) else fail Rejection.bad_position) else fail Rejection.bad_position
+}
+
+// A fraction of a centimeter is refused, and never rounded.
+fn parse_reading(word: Str) -> Reading {
+  Reading.of(Meters.read(word) else fail Rejection.bad_depth) else fail Rejection.bad_depth
 }

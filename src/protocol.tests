@@ -1,12 +1,23 @@
 test "a malformed request is told what's wrong with it" {
   for (line, expected) in [
     ("", Rejection.command),
-    ("begin bar 2020-05-01 B", :command),
+    ("begin bar 2020-05-01 B 0", :command),
     ("BEGIN bar", :arguments),
     ("SUBMIT now", :arguments),
-    ("BEGIN Bar 2020-05-01 B", :bad_name),
-    ("BEGIN bar 2021-02-29 B", :bad_date),
-    ("BEGIN bar 2020-05-01 E", :bad_quality),
+    ("BEGIN Bar 2020-05-01 B 0", :bad_name),
+    ("BEGIN bar 2021-02-29 B 0", :bad_date),
+    ("BEGIN bar 2020-05-01 E 0", :bad_quality),
+    ("BEGIN bar 2020-05-01 B 0.005", :bad_depth),
+    ("COVER 0 0 15 10", :bad_block),
+    ("COVER 0 0 0 10", :bad_block),
+    ("COVER 0 10 10 0", :bad_block),
+    ("SOUND", :arguments),
+    ("SOUND 1 1 5 2 2", :arguments),
+    ("SOUND 1 1 5.001", :bad_depth),
+    ("SOUND 1 1 12000.01", :bad_depth),
+    ("SOUND 1 1 NaN", :bad_depth),
+    ("SOUND 1.001 1 5", :bad_position),
+    ("SOUND 1 -10000000.01 5", :bad_position),
   ] {
     expect rejection_of(line) == expected
   }
@@ -15,4 +26,18 @@ test "a malformed request is told what's wrong with it" {
 fn rejection_of(line: Str) -> Rejection? {
   _ = parse(line) catch reason { return reason }
   none
+}
+
+type Centimeters = Int where -1_200_000 <= it <= 1_200_000
+
+test "a depth is read and written to the exact centimeter" (cm: Centimeters) {
+  sign = if cm < 0 { "-" } else { "" }
+  text = "{sign}{cm.abs() / 100}.{(cm.abs() % 100).zero_pad(2)}"
+  expect parse_reading(text).units == cm
+  expect "{parse_reading(text)}" == text
+}
+
+test "a depth may have fewer places, or more if they're zeros" {
+  expect ["7", "7.1", "-0.07", "4.350"].map(text => parse_reading(text).units)
+    == [700, 710, -7, 435]
 }

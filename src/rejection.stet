@@ -5,6 +5,11 @@ pub table Rejection | explanation: Str {
   bad_name          | "a name is 1 to 64 lower-case letters, digits, dots, hyphens and underscores"
   bad_date          | "a date is written YYYY-MM-DD"
   bad_quality       | "a quality is A1, A2, B, C or D"
+  bad_position      | "a coordinate is in meters, to the centimeter, and within 10000000 of 0"
+  bad_depth         | "a depth or an offset is in meters, to the centimeter, and within 12000 of 0"
+  bad_block         | "coverage is WEST SOUTH EAST NORTH, in multiples of 10 meters, and can't be empty"
+  too_many_cells    | "a survey may cover 1000000 cells, and have soundings in as many"
+  no_soundings      | "the survey has no soundings"
   future            | "the survey's date hasn't come yet"
   exists            | "a survey already has that name"
   loading           | "a load is open, so SUBMIT or ROLLBACK first"

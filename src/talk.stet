@@ -52,10 +52,20 @@ fn Session.respond(edit self, edit connection: Connection, request: Request) {
       @load.begin(header, Clock.now())
       connection.send("OK\n")
     }
+    :cover(block) => {
+      @load.survey().add_coverage(block)
+      connection.send("OK\n")
+    }
+    :sound(readings) => {
+      edit survey = @load.survey()
+      for (position, reading) in readings { survey.add_sounding(position, reading) }
+
+      connection.send("OK\n")
+    }
     :submit => {
       survey = Frozen.of(@load.finish())
       revision = save(state => state.submit(survey))
-      connection.send("OK revision={revision}\n")
+      connection.send("OK revision={revision} {rows.cell_counts(survey.value)}\n")
     }
     :rollback => {
       @load.roll_back()

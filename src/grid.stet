@@ -1,0 +1,48 @@
+// Lengths, and the flat grid of square cells that all surveys share.
+
+// Every length is a whole number of centimeters, which `units` counts.
+pub type Meters = Decimal(2)
+
+// This is enough for any UTM zone.
+pub type Coordinate = Meters where -10_000_000 <= it <= 10_000_000
+
+pub data Point { east: Coordinate, north: Coordinate }
+
+pub const cell_size_m = 10
+pub const cell_size_cm = 100 * cell_size_m
+
+// A cell holds its west and south edges, and not the other two.
+pub data Cell { column: Int, row: Int }
+pub Cell is Ordered
+
+pub fn Point.cell(self) -> Cell {
+  claim result.column * cell_size_cm <= @east.units < (result.column + 1) * cell_size_cm
+  claim result.row * cell_size_cm <= @north.units < (result.row + 1) * cell_size_cm
+
+  Cell { column: @east.units.floor_div(cell_size_cm), row: @north.units.floor_div(cell_size_cm) }
+}
+
+fn Point.is_cell_corner(self) -> Bool {
+  @east.units % cell_size_cm == 0 and @north.units % cell_size_cm == 0
+}
+
+// A rectangle of cells, which includes both its southwest and its northeast one.
+pub data Block { first: Cell, last: Cell }
+  where first.column <= last.column and first.row <= last.row
+
+// Returns none unless these are the southwest and northeast corners of one or more whole cells.
+pub fn Block.between(southwest: Point, northeast: Point) -> Block? {
+  if not southwest.is_cell_corner() or not northeast.is_cell_corner() { return none }
+  first = southwest.cell()
+  beyond = northeast.cell()
+  if first.column >= beyond.column or first.row >= beyond.row { return none }
+  Block { first, last: Cell { column: beyond.column - 1, row: beyond.row - 1 } }
+}
+
+pub fn Block.cell_count(self) -> Int {
+  (@last.column - @first.column + 1) * (@last.row - @first.row + 1)
+}
+
+pub spec fn Block.has(self, cell: Cell) -> Bool {
+  @first.column <= cell.column <= @last.column and @first.row <= cell.row <= @last.row
+}
