@@ -1,0 +1,90 @@
+// Decides which soundings still count in one cell, and so how deep it is. The answer depends on the
+// surveys' dates and qualities, and not on the order in which they were loaded.
+import ./grid { Cell }
+import ./survey { Header, Sounding, Survey }
+
+// What one survey found in a cell: its shallowest sounding there, and whether it covers the cell.
+pub data Finding { survey: Header, sounding: Sounding, is_covered: Bool }
+
+// A cell that no survey covers may still have a sounding, but anything could lie beside that.
+pub type Verdict = surveyed(least: Finding) | unknown(least: Finding?)
+
+pub fn Verdict.least(self) -> Finding? {
+  match self {
+    :surveyed(least) => least
+    :unknown(least) => least
+  }
+}
+
+pub fn finding_in(survey: Survey, cell: Cell) -> Finding? {
+  sounding = try survey.soundings.get(cell)
+  Finding { survey: survey.header, sounding, is_covered: survey.coverage.has(cell) }
+}
+
+pub fn Finding.supersedes(self, other: Finding) -> Bool {
+  @is_covered
+    and @survey.date > other.survey.date
+    and @survey.quality.rank >= other.survey.quality.rank
+}
+
+// A finding counts unless a later survey, which is at least as good, covers its cell.
+pub spec fn counts(finding: Finding, findings: [Finding]) -> Bool {
+  every other in findings {
+    not other.is_covered
+      or other.survey.date <= finding.survey.date
+      or other.survey.quality.rank < finding.survey.quality.rank
+  }
+}
+
+// Of findings that are equally shallow, this returns the first.
+fn least_depth(findings: [Finding]) -> Finding? {
+  claim if result is some(least) { findings.has(least) and counts(least, findings) }
+  claim every finding in findings {
+    if counts(finding, findings) {
+      result is some(least) and least.sounding.depth <= finding.sounding.depth
+    }
+  }
+
+  var least: Finding? = none
+  for finding in findings {
+    if least is some(found) and found.sounding.depth <= finding.sounding.depth { continue }
+    if not findings.any(other => other.supersedes(finding)) { least = finding }
+  }
+
+  least
+}
+
+// `findings` has everything that was found in one cell.
+pub fn judge(findings: [Finding]) -> Verdict {
+  // **Thinning.** The least depth is a sounding that counts, and none that counts is shallower.
+  claim if result.least() is some(least) { findings.has(least) and counts(least, findings) }
+  claim every finding in findings {
+    if counts(finding, findings) {
+      result.least() is some(least) and least.sounding.depth <= finding.sounding.depth
+    }
+  }
+
+  // **Unknown water.** A cell is surveyed exactly when a survey covers it and sounded it.
+  claim (result is :surveyed(_)) == findings.any(finding => finding.is_covered)
+
+  // Superseding never leaves a cell with no depth at all.
+  claim (result.least() is none) == findings.is_empty()
+
+  // Nothing supersedes the latest finding.
+  spec latest = findings.max_by(finding => finding.survey.date)
+  prove if latest is some(finding) { findings.has(finding) and counts(finding, findings) }
+
+  least = least_depth(findings) else return :unknown(none)
+  if findings.any(finding => finding.is_covered) { :surveyed(least) } else { :unknown(least) }
+}
+
+// **Poorer surveys.** Adding a survey, of any date, never makes a cell deeper if it's poorer than
+// the one that gives the cell its least depth.
+pub proof fn poorer_survey_never_deepens(findings: [Finding], added: Finding, after: [Finding]) {
+  require after == findings + [added]
+
+  claim if judge(findings).least() is some(before)
+      and added.survey.quality.rank < before.survey.quality.rank {
+    judge(after).least() is some(least) and least.sounding.depth <= before.sounding.depth
+  }
+}
