@@ -26,6 +26,22 @@ fn load(connection: Str, header: Str, lines: [Str]) {
   expect send_all(connection, lines) == List.filled(lines.size, Text("OK"))
 }
 
+// Loads and submits a survey, and returns the revision that made.
+fn submit(connection: Str, header: Str, lines: [Str]) -> Int {
+  load(connection, header, lines)
+  revision_in(send(connection, "SUBMIT"))
+}
+
+fn revision_in(reply: Str) -> Int {
+  word = reply.words().first_where(word => word.starts_with("revision="))
+  word?.trim_prefix("revision=").to_int() else panic("no revision in {reply}")
+}
+
+fn commit(header: Str, lines: [Str]) {
+  revision = submit("loader", header, lines)
+  expect send("loader", "COMMIT {header.cut(' ').0}") == "OK revision={revision + 1}"
+}
+
 // ## Loading
 
 test "a submitted survey survives a power failure" {
@@ -102,6 +118,72 @@ test "a survey that can't be saved isn't listed" {
     load("ann", "bar 2020-05-01 B 0", ["SOUND 1 1 5"])
     expect send("ann", "SUBMIT") == "ERR not_saved"
     expect send("bo", "SURVEYS") == "OK revision=0"
+  })
+}
+
+// ## Committing
+
+test "a survey counts only once it's committed" {
+  with_server(() => {
+    _ = submit("ann", "bar 2020-05-01 B -1.25", ["COVER 0 0 10 10", "SOUND 1 2 5"])
+    expect send("bo", "CELL 5 5") == "UNKNOWN 0 0\nOK revision=1"
+    expect send_all("ann", ["COMMIT bar", "COMMIT bar", "DISCARD bar", "BEGIN bar 2021-01-01 B 0"])
+      == ["OK revision=2", "ERR not_pending", "ERR not_pending", "ERR exists"]
+
+    power_loss()
+    start([])
+    expect send_all("cy", ["CELL 5 5", "SURVEYS"]) == [
+      "DEPTH 0 0 3.75 1.00 2.00 bar 2020-05-01 B",
+      "COUNTS 3.75 1.00 2.00 bar 2020-05-01 B covered",
+      "OK revision=2",
+      "COMMITTED bar 2020-05-01 B offset=-1.25 revision=2",
+      "OK revision=2",
+    ]
+  })
+}
+
+test "a discarded survey's name can be used again" {
+  with_server(() => {
+    _ = submit("ann", "bar 2020-05-01 B 0", ["SOUND 1 2 5"])
+    expect send_all("bo", ["DISCARD bar", "COMMIT bar"]) == ["OK revision=2", "ERR not_pending"]
+    expect submit("ann", "bar 2020-05-01 B 0", ["SOUND 1 2 6"]) == 3
+  })
+}
+
+test "a cell shows which surveys count, and what superseded the others" {
+  with_server(() => {
+    commit("multibeam 2010-01-01 A1 0", ["COVER -10 -10 0 0", "SOUND -1 -1 6"])
+    commit("lead-line 1931-01-01 C 0", ["COVER -10 -10 0 0", "SOUND -2 -2 3"])
+    commit("yacht 2025-01-01 D 0", ["SOUND -3 -3 9"])
+    expect send_all("bo", ["CELL -5 -5"]) == [
+      "DEPTH -10 -10 6.00 -1.00 -1.00 multibeam 2010-01-01 A1",
+      "SUPERSEDED 3.00 -2.00 -2.00 lead-line 1931-01-01 C covered by=multibeam",
+      "COUNTS 6.00 -1.00 -1.00 multibeam 2010-01-01 A1 covered",
+      "COUNTS 9.00 -3.00 -3.00 yacht 2025-01-01 D spot",
+      "OK revision=6",
+    ]
+  })
+}
+
+test "coverage with no sounding neither removes a shallow point nor makes water known" {
+  with_server(() => {
+    commit("report 1931-01-01 D 0", ["SOUND 5 5 2"])
+    commit("multibeam 2010-01-01 A1 0", ["COVER 0 0 30 10", "SOUND 25 5 9"])
+    expect send_all("bo", ["CELL 5 5"])[0] == "UNKNOWN 0 0 2.00 5.00 5.00 report 1931-01-01 D"
+    expect send_all("bo", ["CELL 15 5"])[0] == "UNKNOWN 10 0"
+  })
+}
+
+// This runs many times, with a crash, a power loss, a full disk or a failed sync at each step.
+test "whatever fails, a survey counts whole or not at all, and a confirmed one is kept" {
+  with_server(() => {
+    _ = submit("ann", "bar 2020-05-01 B 0", ["COVER 0 0 10 10", "SOUND 1 1 5 9001 1 6"])
+    reply = simulate(() => send("ann", "COMMIT bar"))
+
+    seen = send_all("bo", ["SURVEYS", "CELL 1 1", "CELL 9001 1"]).map(line => Text(line.cut(' ').0))
+    was_saved = seen == ["COMMITTED", "OK", "DEPTH", "COUNTS", "OK", "UNKNOWN", "COUNTS", "OK"]
+    was_dropped = seen == ["PENDING", "OK", "UNKNOWN", "OK", "UNKNOWN", "OK"]
+    expect (was_saved and reply != "ERR not_saved") or (was_dropped and not reply.starts_with("OK"))
   })
 }
 

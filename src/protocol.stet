@@ -10,7 +10,10 @@ pub type Request =
   | sound(List<(Point, Reading)>)
   | submit
   | rollback
+  | commit(Name)
+  | discard(Name)
   | surveys
+  | cell(Point)
 
 pub fn parse(line: [u8]) -> Request {
   text = line.utf8() else fail Rejection.command
@@ -29,14 +32,18 @@ pub fn parse(line: [u8]) -> Request {
     ["SOUND", _, ..] => :sound(parse_soundings(words[1..]))
     ["SUBMIT"] => :submit
     ["ROLLBACK"] => :rollback
+    ["COMMIT", name] => :commit(parse_name(name))
+    ["DISCARD", name] => :discard(parse_name(name))
     ["SURVEYS"] => :surveys
+    ["CELL", east, north] => :cell(parse_point(east, north))
     [word, ..] if is_command(word) => fail Rejection.arguments
     else => fail Rejection.command
   }
 }
 
 fn is_command(word: Str) -> Bool {
-  word is "BEGIN" | "COVER" | "SOUND" | "SUBMIT" | "ROLLBACK" | "SURVEYS"
+  word is "BEGIN" | "COVER" | "SOUND" | "SUBMIT" | "ROLLBACK" | "COMMIT" | "DISCARD" | "SURVEYS"
+    | "CELL"
 }
 
 fn parse_name(word: Str) -> Name { Name.of(word) else fail Rejection.bad_name }

@@ -12,6 +12,7 @@ pub table Rejection | explanation: Str {
   no_soundings      | "the survey has no soundings"
   future            | "the survey's date hasn't come yet"
   exists            | "a survey already has that name"
+  not_pending       | "no survey of that name is waiting to be committed"
   loading           | "a load is open, so SUBMIT or ROLLBACK first"
   no_load           | "no load is open, so BEGIN first"
   spoiled           | "a request was refused during this load, so it can't be submitted"

@@ -1,14 +1,44 @@
 // Writes the rows of a reply. README.md describes them.
-import ./state { Submission }
+import ./grid { Cell, cell_size_m }
+import ./state { Entry }
+import ./supersession { Finding, Verdict }
 import ./survey { Header, Survey }
 
 fn header_text(header: Header) -> Text { "{header.name} {header.date} {header.quality.label}" }
 
-pub fn pending_row(submission: Submission) -> Text {
-  header = submission.survey.header
-  "PENDING {header_text(header)} offset={header.offset} revision={submission.revision}\n"
+// A cell is known by its southwest corner.
+fn cell_text(cell: Cell) -> Text { "{cell.column * cell_size_m} {cell.row * cell_size_m}" }
+
+fn finding_text(finding: Finding) -> Text {
+  position = finding.sounding.position
+  "{finding.sounding.depth} {position.east} {position.north} {header_text(finding.survey)}"
+}
+
+pub fn survey_row(kind: Str, entry: Entry) -> Text {
+  header = entry.survey.header
+  "{kind} {header_text(header)} offset={header.offset} revision={entry.revision}\n"
 }
 
 pub fn cell_counts(survey: Survey) -> Text {
-  "covered={survey.coverage.size} sounded={survey.soundings.size} surveyed={survey.surveyed_count()}"
+  surveyed = survey.surveyed_count()
+  "covered={survey.coverage.size} sounded={survey.soundings.size} surveyed={surveyed}"
+}
+
+// `findings` has everything that was found in the same cell.
+pub fn finding_row(finding: Finding, findings: [Finding]) -> Text {
+  text = "{finding_text(finding)} {if finding.is_covered { "covered" } else { "spot" }}"
+  match findings.first_where(other => other.supersedes(finding)) {
+    some(later) => "SUPERSEDED {text} by={later.survey.name}\n"
+    none => "COUNTS {text}\n"
+  }
+}
+
+pub fn cell_row(cell: Cell, verdict: Verdict) -> Text { verdict_row(cell_text(cell), verdict) }
+
+fn verdict_row(place: Str, verdict: Verdict) -> Text {
+  match verdict {
+    :surveyed(least) => "DEPTH {place} {finding_text(least)}\n"
+    :unknown(some(least)) => "UNKNOWN {place} {finding_text(least)}\n"
+    :unknown(none) => "UNKNOWN {place}\n"
+  }
 }

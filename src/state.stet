@@ -1,35 +1,97 @@
 // The saved surveys, and the rules that every change to them has to follow.
 import server/saved_state
 import server/store
+import ./grid { Cell }
 import ./rejection { Rejection }
+import ./supersession { Finding }
 import ./survey { Name, Survey }
 
-// `revision` is the database's revision just after the survey was submitted.
-pub data Submission { survey: Frozen<Survey>, revision: Int }
+// `revision` is the database's revision just after the survey was submitted, or else committed.
+pub data Entry { survey: Frozen<Survey>, revision: Int }
 
+// A survey is indexed by the tiles that it has soundings in, which are this many cells wide.
+const tile_size = 32
+
+fn tile_of(cell: Cell) -> (Int, Int) {
+  (cell.column.floor_div(tile_size), cell.row.floor_div(tile_size))
+}
+
+pub data EntryIndexes { tile: store.Index<(Int, Int)> }
+
+pub EntryIndexes is store.Indexes<Name, Entry> {
+  fn add_keys(edit self, _name: Name, entry: Entry) {
+    var tiles = Set<(Int, Int)>()
+    for cell, _ in entry.survey.soundings { tiles.add(tile_of(cell)) }
+
+    for tile in tiles { @tile.add(tile) }
+  }
+}
+
+// A survey is one row, so it's saved whole or not at all. A superseded sounding stays in its
+// survey, and each query works out what counts.
 pub type State {
   // This goes up by one with each change.
   pub readonly revision: Int = 0,
   // Surveys that have been submitted, and don't count yet.
-  pub readonly pending: store.Table<Name, Submission> = store.Table(),
+  pub readonly pending: store.Table<Name, Entry> = store.Table(),
+  pub readonly committed: store.Table<Name, Entry, store.InMemory, EntryIndexes> = store.Table(),
 }
 
 pub State is store.Tables
 
 pub const database = saved_state.Database<State>.new()
 
+pub fn State.new() -> State { State {} }
+
 pub State is saved_state.Stored {
-  fn rules(_before: State, _after: State, edit _tx: saved_state.Tx) {}
+  fn rules(before: State, after: State, edit tx: saved_state.Tx) {
+    are_fixed = after.committed.all_old_rows(before.committed, _ => false)
+    tx.guard_rule("a committed survey is never changed or removed", are_fixed)
+  }
+}
+
+// ## Reading
+
+// Returns what each committed survey found in the cell, in the order of their names.
+pub fn State.findings(self, cell: Cell) -> List<Finding> {
+  var findings = List<Finding>()
+  for row in @committed.all_with_key(it => it.tile, tile_of(cell)) {
+    if supersession.finding_in(row.value().survey.value, cell) is some(finding) {
+      findings.push(finding)
+    }
+  }
+
+  findings
+}
+
+pub fn State.pending_entry(self, name: Name) -> Entry {
+  @pending.get(name) else fail Rejection.not_pending
 }
 
 pub fn State.check_name_is_free(self, name: Name) {
-  if @pending.has(name) { fail Rejection.exists }
+  if @pending.has(name) or @committed.has(name) { fail Rejection.exists }
 }
 
-// Returns the new revision.
+// ## Changes, which each return the new revision
+
 pub fn State.submit(edit self, survey: Frozen<Survey>) -> Int {
   @check_name_is_free(survey.header.name)
   @revision += 1
-  @pending.insert(survey.header.name, Submission { survey, revision: @revision })
+  @pending.insert(survey.header.name, Entry { survey, revision: @revision })
+  @revision
+}
+
+pub fn State.commit(edit self, name: Name) -> Int {
+  entry = @pending_entry(name)
+  @revision += 1
+  @pending.remove(name)
+  @committed.insert(name, Entry { survey: entry.survey, revision: @revision })
+  @revision
+}
+
+pub fn State.discard(edit self, name: Name) -> Int {
+  if not @pending.has(name) { fail Rejection.not_pending }
+  @revision += 1
+  @pending.remove(name)
   @revision
 }

@@ -4,11 +4,13 @@ import error
 import net
 import server/listener { Connection }
 import server/rules
+import ./grid { Cell }
 import ./load { Load }
 import ./protocol { Request }
 import ./rejection { Rejection }
 import ./rows
 import ./state { database, State }
+import ./supersession
 
 const max_line_size = 64 << 10
 
@@ -71,12 +73,25 @@ fn Session.respond(edit self, edit connection: Connection, request: Request) {
       @load.roll_back()
       connection.send("OK\n")
     }
+    :commit(name) => connection.send("OK revision={save(state => state.commit(name))}\n")
+    :discard(name) => connection.send("OK revision={save(state => state.discard(name))}\n")
     :surveys => list_surveys(edit connection, database.state())
+    :cell(point) => explain_cell(edit connection, database.state(), point.cell())
   }
 }
 
 fn list_surveys(edit connection: Connection, state: State) {
-  for row in state.pending.all() { connection.send(rows.pending_row(row.value())) }
+  for row in state.committed.all() { connection.send(rows.survey_row("COMMITTED", row.value())) }
+
+  for row in state.pending.all() { connection.send(rows.survey_row("PENDING", row.value())) }
+
+  connection.send("OK revision={state.revision}\n")
+}
+
+fn explain_cell(edit connection: Connection, state: State, cell: Cell) {
+  findings = state.findings(cell)
+  connection.send(rows.cell_row(cell, supersession.judge(findings)))
+  for finding in findings { connection.send(rows.finding_row(finding, findings)) }
 
   connection.send("OK revision={state.revision}\n")
 }

@@ -1,0 +1,30 @@
+import time
+import ./grid { Point }
+import ./survey { Header }
+
+fn one_sounding(name: Name) -> Frozen<Survey> {
+  date = time.Date { year: 2020, month: 5, day: 1 }
+  var survey = Survey(Header { name, date, quality: :b, offset: 0 })
+  survey.add_sounding(Point { east: 0, north: 0 }, 5)
+  Frozen.of(survey)
+}
+
+// Returns whether the rules allow this edit, once the survey "bar" has been committed.
+fn is_allowed(make_edit: fn(edit State) fails Rejection) -> Bool {
+  var before = State()
+  _ = before.submit(one_sounding("bar"))
+  _ = before.commit("bar")
+
+  var after = copy before, tx = saved_state.fake_tx("", Moment.epoch())
+  make_edit(edit after)
+  saved_state.run_rules(before, after, edit tx)
+  tx.broken_rule is none
+}
+
+test "a committed survey can't be changed or removed" {
+  expect is_allowed(state => { _ = state.submit(one_sounding("bay")) })
+  expect not is_allowed(state => state.committed.remove("bar"))
+  expect not is_allowed(state => {
+    state.committed.put("bar", Entry { survey: one_sounding("bay"), revision: 2 })
+  })
+}
