@@ -46,3 +46,28 @@ pub fn Block.cell_count(self) -> Int {
 pub spec fn Block.has(self, cell: Cell) -> Bool {
   @first.column <= cell.column <= @last.column and @first.row <= cell.row <= @last.row
 }
+
+// Cuts the block across its longer side, or returns none if it's a single cell.
+pub fn Block.halves(self) -> (Block, Block)? {
+  claim (result is none) == (@first == @last)
+  claim if result is some((one, other)) {
+    every cell: Cell {
+      @has(cell) == (one.has(cell) or other.has(cell)) and not (one.has(cell) and other.has(cell))
+    }
+  }
+
+  if @first == @last { return none }
+  if @last.column - @first.column >= @last.row - @first.row {
+    column = (@first.column + @last.column).floor_div(2)
+    (
+      Block { first: @first, last: Cell { ..@last, column } },
+      Block { first: Cell { ..@first, column: column + 1 }, last: @last },
+    )
+  } else {
+    row = (@first.row + @last.row).floor_div(2)
+    (
+      Block { first: @first, last: Cell { ..@last, row } },
+      Block { first: Cell { ..@first, row: row + 1 }, last: @last },
+    )
+  }
+}

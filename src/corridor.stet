@@ -1,0 +1,188 @@
+// Finds the cells that a corridor touches, in order along its route. The arithmetic is exact, on
+// whole centimeters, so no cell is missed by rounding.
+import ./grid { Block, Cell, Meters, Point, cell_size_cm }
+
+pub type HalfWidth = Meters where 0 <= it <= 10_000
+
+// All the water within `half_width` of the route, including its edge.
+pub type Corridor { waypoints: List<Point>, half_width: HalfWidth } where waypoints.size >= 2
+
+// A route with only one waypoint gives a circle.
+pub fn Corridor.new(take waypoints: List<Point>, half_width: HalfWidth) -> Corridor {
+  require not waypoints.is_empty()
+
+  waypoints.dedup()
+  if waypoints.size == 1 { waypoints.push(waypoints[0]) }
+  Corridor { waypoints, half_width }
+}
+
+fn Corridor.leg_count(self) -> Int { @waypoints.size - 1 }
+
+fn Corridor.leg(self, index: Int) -> Leg {
+  start = vector_of(@waypoints[index])
+  end = vector_of(@waypoints[index + 1])
+  run = end.minus(start)
+  Leg { start, end, run, length: Int(run.dot(run)).isqrt(), half_width: @half_width.units }
+}
+
+// ## Geometry, in centimeters
+
+data Vector { x: Int, y: Int }
+
+fn vector_of(point: Point) -> Vector { Vector { x: point.east.units, y: point.north.units } }
+
+fn Vector.minus(self, other: Vector) -> Vector { Vector { x: @x - other.x, y: @y - other.y } }
+
+fn Vector.dot(self, other: Vector) -> i128 { i128(@x) * other.x + i128(@y) * other.y }
+
+fn Vector.cross(self, other: Vector) -> i128 { i128(@x) * other.y - i128(@y) * other.x }
+
+// This includes all four of its edges.
+data Rectangle { west: Int, south: Int, east: Int, north: Int }
+
+fn rectangle_of(block: Block) -> Rectangle {
+  Rectangle {
+    west: block.first.column * cell_size_cm,
+    south: block.first.row * cell_size_cm,
+    east: (block.last.column + 1) * cell_size_cm,
+    north: (block.last.row + 1) * cell_size_cm,
+  }
+}
+
+fn Rectangle.corners(self) -> [Vector; 4] {
+  [
+    Vector { x: @west, y: @south },
+    Vector { x: @east, y: @south },
+    Vector { x: @west, y: @north },
+    Vector { x: @east, y: @north },
+  ]
+}
+
+fn Rectangle.is_within(self, distance: Int, point: Vector) -> Bool {
+  nearest = Vector { x: point.x.clamp(@west, @east), y: point.y.clamp(@south, @north) }
+  gap = point.minus(nearest)
+  gap.dot(gap) <= distance * distance
+}
+
+// `length` is rounded down, so it's only for measuring progress, and not for deciding on a cell.
+data Leg { start: Vector, end: Vector, run: Vector, length: Int, half_width: Int }
+
+// A line and a rectangle either cross, or are nearest at an end of one or a corner of the other.
+fn Leg.touches(self, area: Rectangle) -> Bool {
+  if area.is_within(@half_width, @start) or area.is_within(@half_width, @end) { return true }
+  @length > 0 and (area.corners().any(corner => @passes_near(corner)) or @crosses(area))
+}
+
+// Whether the point is abeam of the leg, and inside the corridor.
+fn Leg.passes_near(self, point: Vector) -> Bool {
+  offset = point.minus(@start)
+  length_squared = @run.dot(@run)
+  across = @run.cross(offset)
+  0 <= @run.dot(offset) <= length_squared
+    and across * across <= length_squared * @half_width * @half_width
+}
+
+fn Leg.crosses(self, area: Rectangle) -> Bool {
+  corners = area.corners()
+  min(@start.x, @end.x) <= area.east
+    and max(@start.x, @end.x) >= area.west
+    and min(@start.y, @end.y) <= area.north
+    and max(@start.y, @end.y) >= area.south
+    and corners.any(corner => @run.cross(corner.minus(@start)) <= 0)
+    and corners.any(corner => @run.cross(corner.minus(@start)) >= 0)
+}
+
+// A block that has every cell that the leg touches.
+fn Leg.bounds(self) -> Block {
+  margin = @half_width + 1  // A cell also counts if only its east or north edge is touched.
+  Block {
+    first: Cell {
+      column: (min(@start.x, @end.x) - margin).floor_div(cell_size_cm),
+      row: (min(@start.y, @end.y) - margin).floor_div(cell_size_cm),
+    },
+    last: Cell {
+      column: (max(@start.x, @end.x) + margin).floor_div(cell_size_cm),
+      row: (max(@start.y, @end.y) + margin).floor_div(cell_size_cm),
+    },
+  }
+}
+
+// How far along the leg the center of the block's earliest cell lies, times the leg's length.
+fn Leg.progress_to(self, block: Block) -> i128 {
+  column = if @run.x >= 0 { block.first.column } else { block.last.column }
+  row = if @run.y >= 0 { block.first.row } else { block.last.row }
+  center = Vector {
+    x: column * cell_size_cm + cell_size_cm / 2,
+    y: row * cell_size_cm + cell_size_cm / 2,
+  }
+
+  @run.dot(center.minus(@start))
+}
+
+// ## Scanning
+
+// `along_m` is the distance along the route at which the cell's center is abeam, in whole meters.
+pub data Passing { cell: Cell, along_m: Int }
+
+data Candidate { progress: i128, block: Block }
+
+fn comes_first(a: Candidate, b: Candidate) -> Bool {
+  if a.progress != b.progress { a.progress < b.progress } else { a.block.first < b.block.first }
+}
+
+// Gives each leg's cells in turn, so a cell that two legs touch comes twice. It keeps halving the
+// earliest block that the leg touches until that's one cell. So its memory depends on the
+// corridor's width, and hardly on its length.
+pub type Scan {
+  corridor: Corridor,
+  leg_index: Int = 0,
+  leg: Leg,
+  earlier_legs_cm: Int = 0,
+  candidates: Heap<Candidate> = Heap(),
+}
+
+pub fn Scan.new(take corridor: Corridor) -> Scan {
+  leg = corridor.leg(0)
+  var scan = Scan { corridor, leg }
+  scan.consider(leg.bounds())
+  scan
+}
+
+fn Scan.consider(edit self, block: Block) {
+  if @leg.touches(rectangle_of(block)) {
+    @candidates.push(Candidate { progress: @leg.progress_to(block), block }, comes_first)
+  }
+}
+
+// Returns false if there are no more legs.
+fn Scan.begin_next_leg(edit self) -> Bool {
+  if @leg_index + 1 == @corridor.leg_count() { return false }
+  @earlier_legs_cm += @leg.length
+  @leg_index += 1
+  @leg = @corridor.leg(@leg_index)
+  @consider(@leg.bounds())
+  true
+}
+
+// A cell that lies beyond an end of its leg is passed at that end.
+fn Scan.along_m(self, progress: i128) -> Int {
+  on_leg = if @leg.length == 0 { 0 } else { Int(progress / @leg.length).clamp(0, @leg.length) }
+  (@earlier_legs_cm + on_leg) / 100
+}
+
+pub Scan is Iterator {
+  fn next(edit self) -> Passing? {
+    loop {
+      earliest = @candidates.pop(comes_first) else {
+        if @begin_next_leg() { continue }
+        return none
+      }
+
+      (one, other) = earliest.block.halves()
+        else return Passing { cell: earliest.block.first, along_m: @along_m(earliest.progress) }
+
+      @consider(one)
+      @consider(other)
+    }
+  }
+}
