@@ -187,6 +187,40 @@ test "whatever fails, a survey counts whole or not at all, and a confirmed one i
   })
 }
 
+// ## Corridors
+
+test "a route lists each cell's least depth, or that it's unknown" {
+  with_server(() => {
+    commit("bar 2020-05-01 B 0", ["COVER 0 0 20 10", "SOUND 1 1 7 12 2 5 13 3 6 33 3 4 5 15 1"])
+    expect send_all("bo", ["ROUTE 2 5 5 35 5", "FETCH 3", "FETCH 3", "FETCH 3"]) == [
+      "OK revision=2",
+      "DEPTH 0 0 0 7.00 1.00 1.00 bar 2020-05-01 B",
+      "DEPTH 10 10 0 5.00 12.00 2.00 bar 2020-05-01 B",
+      "UNKNOWN 20 20 0",
+      "OK more",
+      "UNKNOWN 30 30 0 4.00 33.00 3.00 bar 2020-05-01 B",
+      "OK end",
+      "ERR no_cursor",
+    ]
+  })
+}
+
+test "a cursor doesn't see a survey that's committed while it's open" {
+  with_server(() => {
+    expect send_all("bo", ["ROUTE 0 5 5 15 5", "FETCH 1"])
+      == ["OK revision=0", "UNKNOWN 0 0 0", "OK more"]
+    commit("bar 2020-05-01 B 0", ["COVER 0 0 20 10", "SOUND 1 1 7 12 2 5"])
+    expect send_all("bo", ["FETCH 9"]) == ["UNKNOWN 10 10 0", "OK end"]
+  })
+}
+
+test "a refused route isn't answered with the rows of the one before" {
+  with_server(() => {
+    expect send_all("bo", ["ROUTE 0 5 5 15 5", "ROUTE 0 5 5 15", "FETCH 9"])
+      == ["OK revision=0", "ERR arguments", "ERR no_cursor"]
+  })
+}
+
 // ## Connections
 
 test "a line that isn't a command closes the connection, and the lines after it aren't run" {

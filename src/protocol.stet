@@ -1,8 +1,11 @@
 // Parses a line into a request. README.md lists the commands.
 import time
+import ./corridor { Corridor, HalfWidth }
 import ./grid { Block, Coordinate, Meters, Point }
 import ./rejection { Rejection }
 import ./survey { Header, Name, Quality, Reading }
+
+pub type RowCount = Int where 1 <= it <= 10_000
 
 pub type Request =
   | begin(Header)
@@ -14,6 +17,8 @@ pub type Request =
   | discard(Name)
   | surveys
   | cell(Point)
+  | route(Corridor)
+  | fetch(RowCount)
 
 pub fn parse(line: [u8]) -> Request {
   text = line.utf8() else fail Rejection.command
@@ -36,6 +41,8 @@ pub fn parse(line: [u8]) -> Request {
     ["DISCARD", name] => :discard(parse_name(name))
     ["SURVEYS"] => :surveys
     ["CELL", east, north] => :cell(parse_point(east, north))
+    ["ROUTE", half_width, ..] => :route(parse_corridor(half_width, words[2..]))
+    ["FETCH", count] => :fetch(parse_row_count(count))
     [word, ..] if is_command(word) => fail Rejection.arguments
     else => fail Rejection.command
   }
@@ -43,7 +50,7 @@ pub fn parse(line: [u8]) -> Request {
 
 fn is_command(word: Str) -> Bool {
   word is "BEGIN" | "COVER" | "SOUND" | "SUBMIT" | "ROLLBACK" | "COMMIT" | "DISCARD" | "SURVEYS"
-    | "CELL"
+    | "CELL" | "ROUTE" | "FETCH"
 }
 
 fn parse_name(word: Str) -> Name { Name.of(word) else fail Rejection.bad_name }
@@ -59,6 +66,24 @@ fn parse_soundings(words: [Str]) -> List<(Point, Reading)> {
     [east, north, reading] = chunk else fail Rejection.arguments
     (parse_point(east, north), parse_reading(reading))
   })
+}
+
+fn parse_corridor(half_width: Str, coordinates: [Str]) -> Corridor {
+  waypoints = coordinates.chunks(2).map(chunk => {
+    [east, north] = chunk else fail Rejection.arguments
+    parse_point(east, north)
+  })
+
+  if waypoints.is_empty() { fail Rejection.arguments }
+  Corridor(waypoints, parse_half_width(half_width))
+}
+
+fn parse_half_width(word: Str) -> HalfWidth {
+  HalfWidth.of(Meters.read(word) else fail Rejection.bad_width) else fail Rejection.bad_width
+}
+
+fn parse_row_count(word: Str) -> RowCount {
+  RowCount.of(word.parse_digits(10) else fail Rejection.bad_count) else fail Rejection.bad_count
 }
 
 fn parse_point(east: Str, north: Str) -> Point {

@@ -18,6 +18,12 @@ test "a malformed request is told what's wrong with it" {
     ("SOUND 1 1 NaN", :bad_depth),
     ("SOUND 1.001 1 5", :bad_position),
     ("SOUND 1 -10000000.01 5", :bad_position),
+    ("ROUTE 10", :arguments),
+    ("ROUTE 10 1 1 2", :arguments),
+    ("ROUTE -1 1 1", :bad_width),
+    ("ROUTE 10000.01 1 1", :bad_width),
+    ("FETCH 0", :bad_count),
+    ("FETCH 10001", :bad_count),
   ] {
     expect rejection_of(line) == expected
   }

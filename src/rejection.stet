@@ -8,6 +8,8 @@ pub table Rejection | explanation: Str {
   bad_position      | "a coordinate is in meters, to the centimeter, and within 10000000 of 0"
   bad_depth         | "a depth or an offset is in meters, to the centimeter, and within 12000 of 0"
   bad_block         | "coverage is WEST SOUTH EAST NORTH, in multiples of 10 meters, and can't be empty"
+  bad_width         | "a half width is in meters, to the centimeter, from 0 to 10000"
+  bad_count         | "a fetch is for 1 to 10000 rows"
   too_many_cells    | "a survey may cover 1000000 cells, and have soundings in as many"
   no_soundings      | "the survey has no soundings"
   future            | "the survey's date hasn't come yet"
@@ -16,6 +18,7 @@ pub table Rejection | explanation: Str {
   loading           | "a load is open, so SUBMIT or ROLLBACK first"
   no_load           | "no load is open, so BEGIN first"
   spoiled           | "a request was refused during this load, so it can't be submitted"
+  no_cursor         | "no cursor is open"
   not_saved         | "the change couldn't be saved, and nothing was done"
   unsure            | "the change may or may not have been saved, so check SURVEYS"
 }

@@ -1,4 +1,5 @@
 // Writes the rows of a reply. README.md describes them.
+import ./corridor { Passing }
 import ./grid { Cell, cell_size_m }
 import ./state { Entry }
 import ./supersession { Finding, Verdict }
@@ -34,6 +35,10 @@ pub fn finding_row(finding: Finding, findings: [Finding]) -> Text {
 }
 
 pub fn cell_row(cell: Cell, verdict: Verdict) -> Text { verdict_row(cell_text(cell), verdict) }
+
+pub fn passing_row(passing: Passing, verdict: Verdict) -> Text {
+  verdict_row("{passing.along_m} {cell_text(passing.cell)}", verdict)
+}
 
 fn verdict_row(place: Str, verdict: Verdict) -> Text {
   match verdict {

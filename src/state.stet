@@ -3,7 +3,7 @@ import server/saved_state
 import server/store
 import ./grid { Cell }
 import ./rejection { Rejection }
-import ./supersession { Finding }
+import ./supersession { Finding, Verdict }
 import ./survey { Name, Survey }
 
 // `revision` is the database's revision just after the survey was submitted, or else committed.
@@ -63,6 +63,8 @@ pub fn State.findings(self, cell: Cell) -> List<Finding> {
 
   findings
 }
+
+pub fn State.verdict(self, cell: Cell) -> Verdict { supersession.judge(@findings(cell)) }
 
 pub fn State.pending_entry(self, name: Name) -> Entry {
   @pending.get(name) else fail Rejection.not_pending

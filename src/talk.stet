@@ -2,11 +2,13 @@
 // OK or ERR. A write gets its OK only once it's safely on disk.
 import error
 import net
+import tasks
 import server/listener { Connection }
 import server/rules
+import ./cursor { Cursor }
 import ./grid { Cell }
 import ./load { Load }
-import ./protocol { Request }
+import ./protocol { Request, RowCount }
 import ./rejection { Rejection }
 import ./rows
 import ./state { database, State }
@@ -19,10 +21,10 @@ pub const options: listener.Options = listener.Options {
   request_read_timeout: 1m,
   shutdown_timeout: 10s,
   files_per_connection: 0,
-  memory_per_connection: 256 << 10,
+  memory_per_connection: 1 << 20,  // The widest corridor's cursor takes about this much.
 }
 
-type Session { load: Load = :closed }
+type Session { load: Load = :closed, cursor: Cursor? = none }
 
 pub fn handle_connection(edit connection: Connection) {
   var session = Session {}
@@ -31,6 +33,7 @@ pub fn handle_connection(edit connection: Connection) {
     line = connection.read_line(max_line_size)
     session.respond(edit connection, protocol.parse(line)) catch Rejection(reason) {
       session.load.spoil()
+      session.cursor = none  // Its rows could be taken for the answer to the refused request.
       connection.send("ERR {reason.name} {reason.explanation}\n")
 
       // The client may be speaking another protocol, so its later lines mustn't run as commands.
@@ -77,7 +80,29 @@ fn Session.respond(edit self, edit connection: Connection, request: Request) {
     :discard(name) => connection.send("OK revision={save(state => state.discard(name))}\n")
     :surveys => list_surveys(edit connection, database.state())
     :cell(point) => explain_cell(edit connection, database.state(), point.cell())
+    :route(corridor) => {
+      snapshot = database.state()
+      @cursor = Cursor.along(snapshot, corridor)
+      connection.send("OK revision={snapshot.revision}\n")
+    }
+    :fetch(count) => @fetch(edit connection, count)
   }
+}
+
+fn Session.fetch(edit self, edit connection: Connection, count: RowCount) {
+  edit cursor = @cursor else fail Rejection.no_cursor
+  var reply = ""
+  for _ in 0..count {
+    row = cursor.next_row() else {
+      @cursor = none
+      return connection.send("{reply}OK end\n")
+    }
+
+    reply.add(row)
+    if not tasks.yield_now() { fail listener.EndReason.aborted }
+  }
+
+  connection.send("{reply}OK more\n")
 }
 
 fn list_surveys(edit connection: Connection, state: State) {
