@@ -16,6 +16,18 @@ pub fn Corridor.new(take waypoints: List<Point>, half_width: HalfWidth) -> Corri
   Corridor { waypoints, half_width }
 }
 
+// A scan gives no more cells than this, since each lies within one and a half cells of its leg's
+// corridor.
+pub fn Corridor.most_cells(self) -> Int {
+  width = 2 * @half_width.units + 3 * cell_size_cm
+  var cells = 0
+  for index in 0..@leg_count() {
+    cells += ((@leg(index).length + width) * width).ceil_div(cell_size_cm * cell_size_cm)
+  }
+
+  cells
+}
+
 fn Corridor.leg_count(self) -> Int { @waypoints.size - 1 }
 
 fn Corridor.leg(self, index: Int) -> Leg {

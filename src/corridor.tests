@@ -69,7 +69,9 @@ test "a leg has each cell within its half width once, in order, and no others" (
   half_width = rng.below(2500 / step + 1) * step
 
   waypoints: List<Point> = [point_cm(start.0, start.1), point_cm(end.0, end.1)]
-  passings = Scan(Corridor(waypoints, Meters.units(half_width))).list()
+  corridor = Corridor(waypoints, Meters.units(half_width))
+  passings = Scan(corridor).list()
+  expect passings.size <= corridor.most_cells()
   expect passings.map(passing => passing.along_m).is_sorted()
 
   var found = 0

@@ -205,6 +205,27 @@ test "a route lists each cell's least depth, or that it's unknown" {
   })
 }
 
+test "the shallowest point is the first of the least that count, even in an unknown cell" {
+  with_server(() => {
+    expect send("bo", "LEAST 2 5 5 45 5") == "OK revision=0 surveyed=0 unknown=5"
+    commit("old 1990-05-01 B 0", ["SOUND 1 1 2"])
+    commit("bar 2020-05-01 B 0", ["COVER 0 0 30 10", "SOUND 1 1 7 12 2 5 23 3 5 43 3 4 5 15 1"])
+    expect send_all("bo", ["LEAST 2 5 5 35 5", "LEAST 2 5 5 45 5"]) == [
+      "SHALLOWEST 10 10 0 5.00 12.00 2.00 bar 2020-05-01 B",
+      "OK revision=4 surveyed=3 unknown=1",
+      "SHALLOWEST 40 40 0 4.00 43.00 3.00 bar 2020-05-01 B",
+      "OK revision=4 surveyed=3 unknown=2",
+    ]
+  })
+}
+
+test "a corridor that's too large to summarize can still be fetched" {
+  with_server(() => {
+    expect send_all("bo", ["LEAST 200 0 5 9000000 5", "ROUTE 200 0 5 9000000 5", "FETCH 1"])
+      == ["ERR too_large", "OK revision=0", "UNKNOWN 0 -210 0", "OK more"]
+  })
+}
+
 test "a cursor doesn't see a survey that's committed while it's open" {
   with_server(() => {
     expect send_all("bo", ["ROUTE 0 5 5 15 5", "FETCH 1"])

@@ -17,6 +17,7 @@ pub type Request =
   | discard(Name)
   | surveys
   | cell(Point)
+  | least(Corridor)
   | route(Corridor)
   | fetch(RowCount)
 
@@ -41,6 +42,7 @@ pub fn parse(line: [u8]) -> Request {
     ["DISCARD", name] => :discard(parse_name(name))
     ["SURVEYS"] => :surveys
     ["CELL", east, north] => :cell(parse_point(east, north))
+    ["LEAST", half_width, ..] => :least(parse_corridor(half_width, words[2..]))
     ["ROUTE", half_width, ..] => :route(parse_corridor(half_width, words[2..]))
     ["FETCH", count] => :fetch(parse_row_count(count))
     [word, ..] if is_command(word) => fail Rejection.arguments
@@ -50,7 +52,7 @@ pub fn parse(line: [u8]) -> Request {
 
 fn is_command(word: Str) -> Bool {
   word is "BEGIN" | "COVER" | "SOUND" | "SUBMIT" | "ROLLBACK" | "COMMIT" | "DISCARD" | "SURVEYS"
-    | "CELL" | "ROUTE" | "FETCH"
+    | "CELL" | "LEAST" | "ROUTE" | "FETCH"
 }
 
 fn parse_name(word: Str) -> Name { Name.of(word) else fail Rejection.bad_name }

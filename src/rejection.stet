@@ -11,6 +11,7 @@ pub table Rejection | explanation: Str {
   bad_width         | "a half width is in meters, to the centimeter, from 0 to 10000"
   bad_count         | "a fetch is for 1 to 10000 rows"
   too_many_cells    | "a survey may cover 1000000 cells, and have soundings in as many"
+  too_large         | "the corridor may have over 20000000 cells, so split it or use ROUTE"
   no_soundings      | "the survey has no soundings"
   future            | "the survey's date hasn't come yet"
   exists            | "a survey already has that name"

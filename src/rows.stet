@@ -2,6 +2,7 @@
 import ./corridor { Passing }
 import ./grid { Cell, cell_size_m }
 import ./state { Entry }
+import ./summary { Shallowest }
 import ./supersession { Finding, Verdict }
 import ./survey { Header, Survey }
 
@@ -9,6 +10,8 @@ fn header_text(header: Header) -> Text { "{header.name} {header.date} {header.qu
 
 // A cell is known by its southwest corner.
 fn cell_text(cell: Cell) -> Text { "{cell.column * cell_size_m} {cell.row * cell_size_m}" }
+
+fn passing_text(passing: Passing) -> Text { "{passing.along_m} {cell_text(passing.cell)}" }
 
 fn finding_text(finding: Finding) -> Text {
   position = finding.sounding.position
@@ -37,7 +40,11 @@ pub fn finding_row(finding: Finding, findings: [Finding]) -> Text {
 pub fn cell_row(cell: Cell, verdict: Verdict) -> Text { verdict_row(cell_text(cell), verdict) }
 
 pub fn passing_row(passing: Passing, verdict: Verdict) -> Text {
-  verdict_row("{passing.along_m} {cell_text(passing.cell)}", verdict)
+  verdict_row(passing_text(passing), verdict)
+}
+
+pub fn shallowest_row(shallowest: Shallowest) -> Text {
+  "SHALLOWEST {passing_text(shallowest.passing)} {finding_text(shallowest.finding)}\n"
 }
 
 fn verdict_row(place: Str, verdict: Verdict) -> Text {

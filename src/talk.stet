@@ -1,10 +1,12 @@
 // Handles one connection. Each request gets any number of rows, and then one line that begins with
 // OK or ERR. A write gets its OK only once it's safely on disk.
+import cores
 import error
 import net
 import tasks
 import server/listener { Connection }
 import server/rules
+import ./corridor { Corridor }
 import ./cursor { Cursor }
 import ./grid { Cell }
 import ./load { Load }
@@ -12,6 +14,7 @@ import ./protocol { Request, RowCount }
 import ./rejection { Rejection }
 import ./rows
 import ./state { database, State }
+import ./summary
 import ./supersession
 
 const max_line_size = 64 << 10
@@ -80,6 +83,7 @@ fn Session.respond(edit self, edit connection: Connection, request: Request) {
     :discard(name) => connection.send("OK revision={save(state => state.discard(name))}\n")
     :surveys => list_surveys(edit connection, database.state())
     :cell(point) => explain_cell(edit connection, database.state(), point.cell())
+    :least(corridor) => find_least(edit connection, database.state(), corridor)
     :route(corridor) => {
       snapshot = database.state()
       @cursor = Cursor.along(snapshot, corridor)
@@ -119,6 +123,16 @@ fn explain_cell(edit connection: Connection, state: State, cell: Cell) {
   for finding in findings { connection.send(rows.finding_row(finding, findings)) }
 
   connection.send("OK revision={state.revision}\n")
+}
+
+fn find_least(edit connection: Connection, state: State, corridor: Corridor) {
+  connection.flush()
+  found =
+    cores.compute(() => summary.summarize(state, corridor)) else fail listener.EndReason.aborted
+  if found.shallowest is some(shallowest) { connection.send(rows.shallowest_row(shallowest)) }
+  connection.send(
+    "OK revision={state.revision} surveyed={found.surveyed} unknown={found.unknown}\n"
+  )
 }
 
 // Runs `apply` as one change, and returns the revision that it made once that's on disk.
