@@ -1,16 +1,43 @@
 // A long answer that a client fetches a few rows at a time. All of its rows come from the database
 // as it was when the cursor was opened.
 import ./corridor { Corridor, Scan }
+import ./grid { Cell }
+import ./review
 import ./rows
 import ./state { State }
+import ./survey { Survey }
 
-pub type Cursor { snapshot: Frozen<State>, scan: Scan }
+pub type Cursor { snapshot: Frozen<State>, source: Source }
+
+type Source = route(Scan) | review(Review)
+
+data Review { survey: Frozen<Survey>, cells: List<Cell>, fetched: Size = 0 }
 
 pub fn Cursor.along(take snapshot: Frozen<State>, take corridor: Corridor) -> Cursor {
-  Cursor { snapshot, scan: Scan(corridor) }
+  Cursor { snapshot, source: :route(Scan(corridor)) }
+}
+
+// `cells` are those that the survey deepens in this snapshot.
+pub fn Cursor.of_review(
+  take snapshot: Frozen<State>,
+  take survey: Frozen<Survey>,
+  take cells: List<Cell>,
+) -> Cursor {
+  Cursor { snapshot, source: :review(Review { survey, cells }) }
 }
 
 pub fn Cursor.next_row(edit self) -> Text? {
-  passing = try @scan.next()
-  rows.passing_row(passing, @snapshot.verdict(passing.cell))
+  match edit @source {
+    :route(scan) => {
+      passing = try scan.next()
+      rows.passing_row(passing, @snapshot.verdict(passing.cell))
+    }
+    :review(list) => {
+      cell = try list.cells.get(list.fetched)
+      list.fetched += 1
+      deepening = review.deepening_at(@snapshot.value, list.survey.value, cell)
+        else panic("the snapshot hasn't changed")
+      rows.deeper_row(cell, deepening)
+    }
+  }
 }

@@ -187,6 +187,28 @@ test "whatever fails, a survey counts whole or not at all, and a confirmed one i
   })
 }
 
+// ## Reviewing
+
+test "a review lists the cells that get deeper, and no others" {
+  with_server(() => {
+    commit("old 1990-05-01 C 0", [
+      "COVER 0 0 70 10",
+      "SOUND 1 1 5 11 1 5 21 1 5 31 1 2 41 1 5 51 1 5",
+    ])
+    commit("best 2000-05-01 A1 0", ["SOUND 32 2 4 52 2 5"])
+    soundings = "SOUND 33 3 9 3 3 5.01 13 3 5 23 3 4.99 43 3 9 53 3 9 63 3 9"
+    _ = submit("ann", "new 2020-05-01 B 0", ["COVER 0 0 40 10", "COVER 50 0 70 10", soundings])
+    expect send_all("bo", ["REVIEW new", "FETCH 1", "FETCH 9", "REVIEW old"]) == [
+      "OK revision=5 deeper=2",
+      "DEEPER 0 0 5.00 1.00 1.00 old 1990-05-01 C 5.01 3.00 3.00 new 2020-05-01 B",
+      "OK more",
+      "DEEPER 30 0 2.00 31.00 1.00 old 1990-05-01 C 4.00 32.00 2.00 best 2000-05-01 A1",
+      "OK end",
+      "ERR not_pending",
+    ]
+  })
+}
+
 // ## Corridors
 
 test "a route lists each cell's least depth, or that it's unknown" {

@@ -13,6 +13,7 @@ pub type Request =
   | sound(List<(Point, Reading)>)
   | submit
   | rollback
+  | review(Name)
   | commit(Name)
   | discard(Name)
   | surveys
@@ -38,6 +39,7 @@ pub fn parse(line: [u8]) -> Request {
     ["SOUND", _, ..] => :sound(parse_soundings(words[1..]))
     ["SUBMIT"] => :submit
     ["ROLLBACK"] => :rollback
+    ["REVIEW", name] => :review(parse_name(name))
     ["COMMIT", name] => :commit(parse_name(name))
     ["DISCARD", name] => :discard(parse_name(name))
     ["SURVEYS"] => :surveys
@@ -51,8 +53,8 @@ pub fn parse(line: [u8]) -> Request {
 }
 
 fn is_command(word: Str) -> Bool {
-  word is "BEGIN" | "COVER" | "SOUND" | "SUBMIT" | "ROLLBACK" | "COMMIT" | "DISCARD" | "SURVEYS"
-    | "CELL" | "LEAST" | "ROUTE" | "FETCH"
+  word is "BEGIN" | "COVER" | "SOUND" | "SUBMIT" | "ROLLBACK" | "REVIEW" | "COMMIT" | "DISCARD"
+    | "SURVEYS" | "CELL" | "LEAST" | "ROUTE" | "FETCH"
 }
 
 fn parse_name(word: Str) -> Name { Name.of(word) else fail Rejection.bad_name }

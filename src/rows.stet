@@ -1,6 +1,7 @@
 // Writes the rows of a reply. README.md describes them.
 import ./corridor { Passing }
 import ./grid { Cell, cell_size_m }
+import ./review { Deepening }
 import ./state { Entry }
 import ./summary { Shallowest }
 import ./supersession { Finding, Verdict }
@@ -45,6 +46,10 @@ pub fn passing_row(passing: Passing, verdict: Verdict) -> Text {
 
 pub fn shallowest_row(shallowest: Shallowest) -> Text {
   "SHALLOWEST {passing_text(shallowest.passing)} {finding_text(shallowest.finding)}\n"
+}
+
+pub fn deeper_row(cell: Cell, deepening: Deepening) -> Text {
+  "DEEPER {cell_text(cell)} {finding_text(deepening.before)} {finding_text(deepening.after)}\n"
 }
 
 fn verdict_row(place: Str, verdict: Verdict) -> Text {

@@ -12,10 +12,12 @@ import ./grid { Cell }
 import ./load { Load }
 import ./protocol { Request, RowCount }
 import ./rejection { Rejection }
+import ./review
 import ./rows
 import ./state { database, State }
 import ./summary
 import ./supersession
+import ./survey { Name }
 
 const max_line_size = 64 << 10
 
@@ -79,6 +81,7 @@ fn Session.respond(edit self, edit connection: Connection, request: Request) {
       @load.roll_back()
       connection.send("OK\n")
     }
+    :review(name) => @open_review(edit connection, name)
     :commit(name) => connection.send("OK revision={save(state => state.commit(name))}\n")
     :discard(name) => connection.send("OK revision={save(state => state.discard(name))}\n")
     :surveys => list_surveys(edit connection, database.state())
@@ -91,6 +94,16 @@ fn Session.respond(edit self, edit connection: Connection, request: Request) {
     }
     :fetch(count) => @fetch(edit connection, count)
   }
+}
+
+fn Session.open_review(edit self, edit connection: Connection, name: Name) {
+  snapshot = database.state()
+  survey = snapshot.pending_entry(name).survey
+  connection.flush()
+  cells = cores.compute(() => review.deepened_cells(snapshot.value, survey.value))
+    else fail listener.EndReason.aborted
+  connection.send("OK revision={snapshot.revision} deeper={cells.size}\n")
+  @cursor = Cursor.of_review(snapshot, survey, cells)
 }
 
 fn Session.fetch(edit self, edit connection: Connection, count: RowCount) {
