@@ -39,7 +39,7 @@ fn revision_in(reply: Str) -> Int {
 
 fn commit(header: Str, lines: [Str]) {
   revision = submit("loader", header, lines)
-  expect send("loader", "COMMIT {header.cut(' ').0}") == "OK revision={revision + 1}"
+  expect send("loader", "COMMIT {header.cut(' ').0} {revision}") == "OK revision={revision + 1}"
 }
 
 // ## Loading
@@ -127,8 +127,12 @@ test "a survey counts only once it's committed" {
   with_server(() => {
     _ = submit("ann", "bar 2020-05-01 B -1.25", ["COVER 0 0 10 10", "SOUND 1 2 5"])
     expect send("bo", "CELL 5 5") == "UNKNOWN 0 0\nOK revision=1"
-    expect send_all("ann", ["COMMIT bar", "COMMIT bar", "DISCARD bar", "BEGIN bar 2021-01-01 B 0"])
-      == ["OK revision=2", "ERR not_pending", "ERR not_pending", "ERR exists"]
+    expect send_all("ann", [
+      "COMMIT bar 1",
+      "COMMIT bar 1",
+      "DISCARD bar",
+      "BEGIN bar 2021-01-01 B 0",
+    ]) == ["OK revision=2", "ERR not_pending", "ERR not_pending", "ERR exists"]
 
     power_loss()
     start([])
@@ -145,7 +149,7 @@ test "a survey counts only once it's committed" {
 test "a discarded survey's name can be used again" {
   with_server(() => {
     _ = submit("ann", "bar 2020-05-01 B 0", ["SOUND 1 2 5"])
-    expect send_all("bo", ["DISCARD bar", "COMMIT bar"]) == ["OK revision=2", "ERR not_pending"]
+    expect send_all("bo", ["DISCARD bar", "COMMIT bar 1"]) == ["OK revision=2", "ERR not_pending"]
     expect submit("ann", "bar 2020-05-01 B 0", ["SOUND 1 2 6"]) == 3
   })
 }
@@ -178,7 +182,7 @@ test "coverage with no sounding neither removes a shallow point nor makes water 
 test "whatever fails, a survey counts whole or not at all, and a confirmed one is kept" {
   with_server(() => {
     _ = submit("ann", "bar 2020-05-01 B 0", ["COVER 0 0 10 10", "SOUND 1 1 5 9001 1 6"])
-    reply = simulate(() => send("ann", "COMMIT bar"))
+    reply = simulate(() => send("ann", "COMMIT bar 1"))
 
     seen = send_all("bo", ["SURVEYS", "CELL 1 1", "CELL 9001 1"]).map(line => Text(line.cut(' ').0))
     was_saved = seen == ["COMMITTED", "OK", "DEPTH", "COUNTS", "OK", "UNKNOWN", "COUNTS", "OK"]
@@ -206,6 +210,54 @@ test "a review lists the cells that get deeper, and no others" {
       "OK end",
       "ERR not_pending",
     ]
+  })
+}
+
+test "a commit can't remove a shallow point that was committed after its review" {
+  with_server(() => {
+    _ = submit("ann", "new 2020-05-01 A1 0", ["COVER 0 0 10 10", "SOUND 1 1 9"])
+    expect send("bo", "REVIEW new") == "OK revision=1 deeper=0"
+    commit("wreck 2019-05-01 D 0", ["SOUND 2 2 3"])
+    expect send_all("bo", [
+      "COMMIT new 1", "COMMIT new 2", "COMMIT new 4", "REVIEW new", "COMMIT new 3",
+    ]) == ["ERR stale", "ERR stale", "ERR stale", "OK revision=3 deeper=1", "OK revision=4"]
+  })
+}
+
+test "a review stays good when a survey of other cells is committed" {
+  with_server(() => {
+    _ = submit("ann", "new 2020-05-01 A1 0", ["COVER 0 0 10 10", "SOUND 1 1 9"])
+    commit("next-door 2019-05-01 D 0", ["SOUND 12 2 3"])
+    expect send("bo", "COMMIT new 1") == "OK revision=4"
+  })
+}
+
+test "a review isn't good for another survey of the same name" {
+  with_server(() => {
+    _ = submit("ann", "new 2020-05-01 A1 0", ["SOUND 1 1 9"])
+    expect send("ann", "DISCARD new") == "OK revision=2"
+    _ = submit("ann", "new 2020-05-01 A1 0", ["SOUND 1 1 90"])
+    expect send("bo", "COMMIT new 1") == "ERR stale"
+  })
+}
+
+test "when overlapping surveys are committed at once, the second needs another review" {
+  with_server(() => {
+    names = ["one", "two"]
+    for name in names { _ = submit(name, "{name} 2020-05-01 B 0", ["SOUND 1 1 5"]) }
+
+    replies = simulate(only: [], () => tasks.map(names, name => send(name, "COMMIT {name} 2")))
+    expect replies.sorted() == ["ERR stale", "OK revision=3"]
+  })
+}
+
+test "when a survey is committed and discarded at once, only one happens" {
+  with_server(() => {
+    _ = submit("ann", "bar 2020-05-01 B 0", ["COVER 0 0 10 10", "SOUND 1 1 5"])
+    requests = [("ann", "COMMIT bar 1"), ("bo", "DISCARD bar")]
+    replies = simulate(only: [], () => tasks.map(requests, ((client, line)) => send(client, line)))
+    expect replies.sorted() == ["ERR not_pending", "OK revision=2"]
+    expect send("cy", "CELL 1 1").starts_with("DEPTH") == (replies[0] == "OK revision=2")
   })
 }
 

@@ -14,7 +14,7 @@ pub type Request =
   | submit
   | rollback
   | review(Name)
-  | commit(Name)
+  | commit(name: Name, reviewed: Int)
   | discard(Name)
   | surveys
   | cell(Point)
@@ -40,7 +40,7 @@ pub fn parse(line: [u8]) -> Request {
     ["SUBMIT"] => :submit
     ["ROLLBACK"] => :rollback
     ["REVIEW", name] => :review(parse_name(name))
-    ["COMMIT", name] => :commit(parse_name(name))
+    ["COMMIT", name, revision] => :commit(parse_name(name), parse_revision(revision))
     ["DISCARD", name] => :discard(parse_name(name))
     ["SURVEYS"] => :surveys
     ["CELL", east, north] => :cell(parse_point(east, north))
@@ -60,6 +60,8 @@ fn is_command(word: Str) -> Bool {
 fn parse_name(word: Str) -> Name { Name.of(word) else fail Rejection.bad_name }
 
 fn parse_date(word: Str) -> time.Date { time.Date.read(word) else fail Rejection.bad_date }
+
+fn parse_revision(word: Str) -> Int { word.parse_digits(10) else fail Rejection.bad_revision }
 
 fn parse_quality(word: Str) -> Quality {
   Quality.all.first_where(quality => quality.label == word) else fail Rejection.bad_quality

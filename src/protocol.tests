@@ -24,6 +24,8 @@ test "a malformed request is told what's wrong with it" {
     ("ROUTE 10000.01 1 1", :bad_width),
     ("FETCH 0", :bad_count),
     ("FETCH 10001", :bad_count),
+    ("COMMIT bar", :arguments),
+    ("COMMIT bar -1", :bad_revision),
   ] {
     expect rejection_of(line) == expected
   }

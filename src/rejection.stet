@@ -10,12 +10,14 @@ pub table Rejection | explanation: Str {
   bad_block         | "coverage is WEST SOUTH EAST NORTH, in multiples of 10 meters, and can't be empty"
   bad_width         | "a half width is in meters, to the centimeter, from 0 to 10000"
   bad_count         | "a fetch is for 1 to 10000 rows"
+  bad_revision      | "a revision is the number that SUBMIT or REVIEW gave"
   too_many_cells    | "a survey may cover 1000000 cells, and have soundings in as many"
   too_large         | "the corridor may have over 20000000 cells, so split it or use ROUTE"
   no_soundings      | "the survey has no soundings"
   future            | "the survey's date hasn't come yet"
   exists            | "a survey already has that name"
   not_pending       | "no survey of that name is waiting to be committed"
+  stale             | "that revision is out of date for this survey, so REVIEW it"
   loading           | "a load is open, so SUBMIT or ROLLBACK first"
   no_load           | "no load is open, so BEGIN first"
   spoiled           | "a request was refused during this load, so it can't be submitted"

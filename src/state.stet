@@ -74,6 +74,13 @@ pub fn State.check_name_is_free(self, name: Name) {
   if @pending.has(name) or @committed.has(name) { fail Rejection.exists }
 }
 
+// Whether a review at that revision was of this very survey, and would list the same cells now.
+fn State.is_review_current(self, entry: Entry, reviewed: Int) -> Bool {
+  entry.revision <= reviewed <= @revision and not @committed.all().values().any(other => {
+    other.revision > reviewed and other.survey.overlaps(entry.survey.value)
+  })
+}
+
 // ## Changes, which each return the new revision
 
 pub fn State.submit(edit self, survey: Frozen<Survey>) -> Int {
@@ -83,8 +90,10 @@ pub fn State.submit(edit self, survey: Frozen<Survey>) -> Int {
   @revision
 }
 
-pub fn State.commit(edit self, name: Name) -> Int {
+// `reviewed` is the revision at which the caller reviewed or submitted the survey.
+pub fn State.commit(edit self, name: Name, reviewed: Int) -> Int {
   entry = @pending_entry(name)
+  if not @is_review_current(entry, reviewed) { fail Rejection.stale }
   @revision += 1
   @pending.remove(name)
   @committed.insert(name, Entry { survey: entry.survey, revision: @revision })

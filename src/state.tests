@@ -13,7 +13,7 @@ fn one_sounding(name: Name) -> Frozen<Survey> {
 fn is_allowed(make_edit: fn(edit State) fails Rejection) -> Bool {
   var before = State()
   _ = before.submit(one_sounding("bar"))
-  _ = before.commit("bar")
+  _ = before.commit("bar", 1)
 
   var after = copy before, tx = saved_state.fake_tx("", Moment.epoch())
   make_edit(edit after)

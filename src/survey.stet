@@ -100,3 +100,14 @@ pub fn Survey.add_coverage(edit self, block: Block) {
 
 // The number of cells that it both covers and has a sounding in.
 pub fn Survey.surveyed_count(self) -> Int { @soundings.count((cell, _) => @coverage.has(cell)) }
+
+// Whether there's a cell in which both have a sounding.
+pub fn Survey.overlaps(self, other: Survey) -> Bool {
+  claim result == any cell, _ in @soundings { other.soundings.has(cell) }
+
+  if @soundings.size <= other.soundings.size {
+    @soundings.any((cell, _) => other.soundings.has(cell))
+  } else {
+    other.soundings.any((cell, _) => @soundings.has(cell))
+  }
+}

@@ -82,7 +82,10 @@ fn Session.respond(edit self, edit connection: Connection, request: Request) {
       connection.send("OK\n")
     }
     :review(name) => @open_review(edit connection, name)
-    :commit(name) => connection.send("OK revision={save(state => state.commit(name))}\n")
+    :commit(name, reviewed) => {
+      revision = save(state => state.commit(name, reviewed))
+      connection.send("OK revision={revision}\n")
+    }
     :discard(name) => connection.send("OK revision={save(state => state.discard(name))}\n")
     :surveys => list_surveys(edit connection, database.state())
     :cell(point) => explain_cell(edit connection, database.state(), point.cell())
