@@ -4,18 +4,27 @@ import server/scenarios { close, power_loss, set_disk_fault, start, wait, write_
 
 with scenarios
 
+const token = "0123456789abcdef0123456789abcdef"
+
 fn with_server(scenario: fn()) {
-  scenarios.run(main, settings: ["--listen", "127.0.0.1:8090"], scenario)
+  scenarios.run(main, settings: ["--listen", "127.0.0.1:8090", "TOKENS=staff:{token}"], scenario)
 }
 
 // Sends requests on the named connection, which stays open, and returns the lines of their replies.
 // An error's explanation is left out.
-fn send_all(connection: Str, requests: [Str]) -> List<Text> {
+fn send_anonymously(connection: Str, requests: [Str]) -> List<Text> {
   reply = write_bytes(connection, "{requests.join("\n")}\n", 10s).bytes().utf8_lossy()
   reply.lines().map(line => match line.words().list()[..] {
     ["ERR", reason, ..] => "ERR {reason}"
     else => "{line}"
   })
+}
+
+// The same, after signing in. A restart closes connections, so this signs in every time.
+fn send_all(connection: Str, requests: [Str]) -> List<Text> {
+  auth = "AUTH {token}"
+  lines = send_anonymously(connection, [auth[..]] + requests)
+  if lines.first() == "OK" { copy lines[1..] } else { lines }
 }
 
 fn send(connection: Str, request: Str) -> Text { send_all(connection, [request]).join("\n") }
@@ -317,6 +326,42 @@ test "a refused route isn't answered with the rows of the one before" {
 }
 
 // ## Connections
+
+test "anyone may ask about depths, and everything else needs a sign-in" {
+  with_server(() => {
+    _ = submit("ann", "bar 2020-05-01 B 0", ["SOUND 1 1 5"])
+    for request in [
+      "BEGIN bay 2020-05-01 B 0",
+      "COVER 0 0 10 10",
+      "SOUND 1 1 5",
+      "SUBMIT",
+      "ROLLBACK",
+      "REVIEW bar",
+      "COMMIT bar 1",
+      "DISCARD bar",
+      "SURVEYS",
+    ] {
+      expect send_anonymously("pilot", [request]) == ["ERR sign_in"]
+    }
+
+    expect send_anonymously("pilot", ["CELL 5 5", "LEAST 0 5 5", "ROUTE 0 5 5", "FETCH 9"]) == [
+      "UNKNOWN 0 0",
+      "OK revision=1",
+      "OK revision=1 surveyed=0 unknown=1",
+      "OK revision=1",
+      "UNKNOWN 0 0 0",
+      "OK end",
+    ]
+  })
+}
+
+test "a wrong token closes the connection" {
+  with_server(() => {
+    reply = write_bytes("stranger", "AUTH guess\nAUTH {token}\n", 1s)
+    expect reply.bytes() == "ERR denied the token isn't accepted\n"
+    expect reply.is_closed()
+  })
+}
 
 test "a line that isn't a command closes the connection, and the lines after it aren't run" {
   with_server(() => {

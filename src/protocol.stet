@@ -8,6 +8,7 @@ import ./survey { Header, Name, Quality, Reading }
 pub type RowCount = Int where 1 <= it <= 10_000
 
 pub type Request =
+  | auth(token: Text)
   | begin(Header)
   | cover(Block)
   | sound(List<(Point, Reading)>)
@@ -22,10 +23,16 @@ pub type Request =
   | route(Corridor)
   | fetch(RowCount)
 
+// Anyone may ask about committed surveys. The rest is for those who have signed in.
+pub fn Request.is_public(self) -> Bool {
+  self is :auth(_) | :cell(_) | :least(_) | :route(_) | :fetch(_)
+}
+
 pub fn parse(line: [u8]) -> Request {
   text = line.utf8() else fail Rejection.command
   words = text.words().list()
   match words[..] {
+    ["AUTH", token] => :auth(token)
     ["BEGIN", name, date, quality, offset] => :begin(Header {
       name: parse_name(name),
       date: parse_date(date),
@@ -53,8 +60,8 @@ pub fn parse(line: [u8]) -> Request {
 }
 
 fn is_command(word: Str) -> Bool {
-  word is "BEGIN" | "COVER" | "SOUND" | "SUBMIT" | "ROLLBACK" | "REVIEW" | "COMMIT" | "DISCARD"
-    | "SURVEYS" | "CELL" | "LEAST" | "ROUTE" | "FETCH"
+  word is "AUTH" | "BEGIN" | "COVER" | "SOUND" | "SUBMIT" | "ROLLBACK" | "REVIEW" | "COMMIT"
+    | "DISCARD" | "SURVEYS" | "CELL" | "LEAST" | "ROUTE" | "FETCH"
 }
 
 fn parse_name(word: Str) -> Name { Name.of(word) else fail Rejection.bad_name }

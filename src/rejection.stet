@@ -2,6 +2,8 @@
 pub table Rejection | explanation: Str {
   command           | "there's no such command"
   arguments         | "the command has the wrong number of arguments"
+  denied            | "the token isn't accepted"
+  sign_in           | "this command needs AUTH first"
   bad_name          | "a name is 1 to 64 lower-case letters, digits, dots, hyphens and underscores"
   bad_date          | "a date is written YYYY-MM-DD"
   bad_quality       | "a quality is A1, A2, B, C or D"
@@ -25,3 +27,6 @@ pub table Rejection | explanation: Str {
   not_saved         | "the change couldn't be saved, and nothing was done"
   unsure            | "the change may or may not have been saved, so check SURVEYS"
 }
+
+// The client may be speaking another protocol or guessing tokens, so its later lines mustn't run.
+pub fn Rejection.ends_connection(self) -> Bool { self is :command | :denied }

@@ -4,6 +4,8 @@ import cores
 import error
 import net
 import tasks
+import server/auth_throttle
+import server/config
 import server/listener { Connection }
 import server/rules
 import ./corridor { Corridor }
@@ -29,20 +31,18 @@ pub const options: listener.Options = listener.Options {
   memory_per_connection: 1 << 20,  // The widest corridor's cursor takes about this much.
 }
 
-type Session { load: Load = :closed, cursor: Cursor? = none }
+type Session { user: Text? = none, load: Load = :closed, cursor: Cursor? = none }
 
-pub fn handle_connection(edit connection: Connection) {
+pub fn handle_connection(edit connection: Connection, tokens: config.Tokens) {
   var session = Session {}
   loop {
     connection.mark_idle()
     line = connection.read_line(max_line_size)
-    session.respond(edit connection, protocol.parse(line)) catch Rejection(reason) {
+    session.respond(edit connection, protocol.parse(line), tokens) catch Rejection(reason) {
       session.load.spoil()
       session.cursor = none  // Its rows could be taken for the answer to the refused request.
       connection.send("ERR {reason.name} {reason.explanation}\n")
-
-      // The client may be speaking another protocol, so its later lines mustn't run as commands.
-      if reason is :command { return }
+      if reason.ends_connection() { return }
     }
   }
 }
@@ -55,8 +55,20 @@ pub fn send_goodbye(socket: net.Conn, reason: listener.EndReason) {
   }
 }
 
-fn Session.respond(edit self, edit connection: Connection, request: Request) {
+fn Session.respond(
+  edit self,
+  edit connection: Connection,
+  request: Request,
+  tokens: config.Tokens,
+) {
+  if @user is none and not request.is_public() { fail Rejection.sign_in }
   match request {
+    :auth(token) => {
+      :valid(user) =
+        auth_throttle.verify_token_text(connection.socket, token, tokens) else fail Rejection.denied
+      @user = user
+      connection.send("OK\n")
+    }
     :begin(header) => {
       database.state().check_name_is_free(header.name)
       @load.begin(header, Clock.now())
@@ -75,6 +87,7 @@ fn Session.respond(edit self, edit connection: Connection, request: Request) {
     :submit => {
       survey = Frozen.of(@load.finish())
       revision = save(state => state.submit(survey))
+      @log("submitted", survey.header.name, revision)
       connection.send("OK revision={revision} {rows.cell_counts(survey.value)}\n")
     }
     :rollback => {
@@ -84,9 +97,14 @@ fn Session.respond(edit self, edit connection: Connection, request: Request) {
     :review(name) => @open_review(edit connection, name)
     :commit(name, reviewed) => {
       revision = save(state => state.commit(name, reviewed))
+      @log("committed", name, revision)
       connection.send("OK revision={revision}\n")
     }
-    :discard(name) => connection.send("OK revision={save(state => state.discard(name))}\n")
+    :discard(name) => {
+      revision = save(state => state.discard(name))
+      @log("discarded", name, revision)
+      connection.send("OK revision={revision}\n")
+    }
     :surveys => list_surveys(edit connection, database.state())
     :cell(point) => explain_cell(edit connection, database.state(), point.cell())
     :least(corridor) => find_least(edit connection, database.state(), corridor)
@@ -97,6 +115,11 @@ fn Session.respond(edit self, edit connection: Connection, request: Request) {
     }
     :fetch(count) => @fetch(edit connection, count)
   }
+}
+
+fn Session.log(self, action: Literal, name: Name, revision: Int) {
+  user = @user else panic("a change needs a sign-in")
+  Log.line("revision {revision}: {user} {action} {name}")
 }
 
 fn Session.open_review(edit self, edit connection: Connection, name: Name) {
