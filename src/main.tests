@@ -1,4 +1,5 @@
 // These tests run the real main on a simulated network, disk and clock, which starts on 2027-03-01.
+import random
 import tasks
 import server/scenarios { close, power_loss, set_disk_fault, start, wait, write_bytes }
 
@@ -20,7 +21,7 @@ fn send_anonymously(connection: Str, requests: [Str]) -> List<Text> {
   })
 }
 
-// The same, after signing in. A restart closes connections, so this signs in every time.
+// The same, after signing in.
 fn send_all(connection: Str, requests: [Str]) -> List<Text> {
   auth = "AUTH {token}"
   lines = send_anonymously(connection, [auth[..]] + requests)
@@ -376,5 +377,134 @@ test "a line that's too long closes the connection" {
     reply = write_bytes("stranger", "SURVEYS{" ".repeat(64 << 10)}\n", 1s)
     expect reply.bytes() == "ERR too_long a line may have 65536 bytes\n"
     expect reply.is_closed()
+  })
+}
+
+// ## A plain model
+// It keeps every sounding, in centimeters, and calls nothing of the server's. Its sea is one row of
+// four cells, which lie either side of the origin so that they're in two of the index's tiles.
+
+const model_columns = [-2, -1, 0, 1]
+const best_first = ["A1", "A2", "B", "C", "D"]
+
+data ModelSounding { column: Int, cm: Int }
+
+data ModelSurvey {
+  name: Text,
+  year: Int,
+  poorness: Int,
+  offset_cm: Int,
+  covered: List<Int>,
+  soundings: List<ModelSounding>,
+}
+
+fn ModelSurvey.surveys(self, column: Int) -> Bool {
+  @covered.has(column) and @soundings.any(sounding => sounding.column == column)
+}
+
+fn model_depth(chart: [ModelSurvey], column: Int) -> Int? {
+  var depths = List<Int>()
+  for it in chart {
+    if chart.any(
+      other => other.surveys(column) and other.year > it.year and other.poorness <= it.poorness
+    ) {
+      continue
+    }
+
+    for sounding in it.soundings {
+      if sounding.column == column { depths.push(sounding.cm + it.offset_cm) }
+    }
+  }
+
+  depths.min()
+}
+
+fn model_deepened(chart: [ModelSurvey], added: ModelSurvey) -> List<Int> {
+  model_columns.filter(column => {
+    model_depth(chart, column) is some(before)
+      and model_depth(chart + [added], column) is some(after)
+      and after > before
+  })
+}
+
+fn meters(cm: Int) -> Text {
+  "{if cm < 0 { "-" } else { "" }}{cm.abs() / 100}.{(cm.abs() % 100).zero_pad(2)}"
+}
+
+fn random_survey(edit rng: random.Rng, name: Str) -> ModelSurvey {
+  ModelSurvey {
+    name,
+    year: 2000 + rng.below(4),
+    poorness: rng.below(5),
+    offset_cm: rng.below(7) - 3,
+    covered: model_columns.filter(_ => rng.below(4) > 0),
+    soundings: List.filled_by(1 + rng.below(8), _ => {
+      ModelSounding { column: rng.below(4) - 2, cm: rng.below(12) - 2 }
+    }),
+  }
+}
+
+fn submit_model(it: ModelSurvey) {
+  lines = it.covered.map(column => "COVER {10 * column} 0 {10 * column + 10} 10")
+    + it.soundings.map(sounding => "SOUND {10 * sounding.column} 0 {meters(sounding.cm)}")
+  header = "{it.name} {it.year}-01-01 {best_first[it.poorness]} {meters(it.offset_cm)}"
+  _ = submit("ann", header, lines.map(line => line[..]))
+}
+
+// Returns the revision, and the columns that are listed as deeper.
+fn review_model(it: ModelSurvey) -> (Int, List<Int>) {
+  lines = send_all("bo", ["REVIEW {it.name}", "FETCH 9"])
+  columns = lines[1..lines.size - 1].map(line => {
+    (line.words().get(1)?.to_int() else panic("no cell in {line}")) / 10
+  })
+
+  (revision_in(lines[0]), columns)
+}
+
+fn expect_chart(chart: [ModelSurvey]) {
+  lines = send_anonymously("pilot", ["ROUTE 1 -15 5 15 5", "FETCH 9", "LEAST 1 -15 5 15 5"])
+  var unknown = 0
+  for index, column in model_columns {
+    is_surveyed = chart.any(it => it.surveys(column))
+    if not is_surveyed { unknown += 1 }
+    place = "{if is_surveyed { "DEPTH" } else { "UNKNOWN" }} {10 * index} {10 * column} 0"
+    expected = if model_depth(chart, column) is some(cm) { "{place} {meters(cm)}" } else { place }
+    expect lines[index + 1].words().list().first_items(5).join(" ") == expected
+  }
+
+  least = model_columns.filter_map(column => model_depth(chart, column)).min()
+  shallowest = lines.first_where(line => line.starts_with("SHALLOWEST"))
+  expect shallowest.map(line => Text(line.words().list()[4])) == least.map(cm => meters(cm))
+  expect lines[lines.size - 1].ends_with(" surveyed={4 - unknown} unknown={unknown}")
+}
+
+// Surveys are reviewed in pairs and then committed, so the second one's review may be out of date.
+test "the server agrees with a plain list of soundings" (seed: u64) {
+  with_server(() => {
+    var rng = random.new(seed), chart = List<ModelSurvey>()
+    for round in 0..3 {
+      pair = List.filled_by(2, index => random_survey(edit rng, "s{round}-{index}"))
+      for it in pair { submit_model(it) }
+
+      reviews = pair.map(it => review_model(it))
+      for index, it in pair {
+        var review = copy reviews[index]
+        var reply = send("bo", "COMMIT {it.name} {review.0}")
+        if index == 1 and reply == "ERR stale" {
+          review = review_model(it)
+          reply = send("bo", "COMMIT {it.name} {review.0}")
+        }
+
+        expect reply.starts_with("OK")
+        expect review.1 == model_deepened(chart, it)
+        chart.push(it)
+        expect_chart(chart)
+      }
+    }
+
+    power_loss()
+    start([])
+    close("pilot")
+    expect_chart(chart)
   })
 }
