@@ -3,7 +3,7 @@ import server/saved_state
 import server/store
 import ./grid { Cell }
 import ./rejection { Rejection }
-import ./supersession { Finding, Verdict }
+import ./supersession { Finding, Verdict, is_from }
 import ./survey { Name, Survey }
 
 // `revision` is the database's revision just after the survey was submitted, or else committed.
@@ -12,18 +12,44 @@ pub data Entry { survey: Frozen<Survey>, revision: Int }
 // A survey is indexed by the tiles that it has soundings in, which are this many cells wide.
 const tile_size = 32
 
-fn tile_of(cell: Cell) -> (Int, Int) {
+pub type Tile = (Int, Int)
+
+fn tile_of(cell: Cell) -> Tile {
   (cell.column.floor_div(tile_size), cell.row.floor_div(tile_size))
 }
 
-pub data EntryIndexes { tile: store.Index<(Int, Int)> }
+fn tiles_of(survey: Survey) -> List<Tile> {
+  claim every cell, _ in survey.soundings { result.has(tile_of(cell)) }
+  claim result.size <= survey.soundings.size
+  claim never panics
+  claim terminates
+
+  var tiles = Set<Tile>()
+  for done, cell in survey.soundings.keys() {
+    invariant tiles.size <= done
+
+    tiles.add(tile_of(cell))
+  }
+
+  tiles.keys()
+}
+
+pub data EntryIndexes { tile: store.Index<Tile> }
 
 pub EntryIndexes is store.Indexes<Name, Entry> {
   fn add_keys(edit self, _name: Name, entry: Entry) {
-    var tiles = Set<(Int, Int)>()
-    for cell, _ in entry.survey.soundings { tiles.add(tile_of(cell)) }
+    claim every key: Tile {
+      @tile.has(key) == ((old @tile).has(key) or tiles_of(entry.survey.value).has(key))
+    }
 
-    for tile in tiles { @tile.add(tile) }
+    tiles = tiles_of(entry.survey.value)
+    for done, tile in tiles {
+      invariant every key: Tile {
+        @tile.has(key) == ((old @tile).has(key) or tiles[..done].has(key))
+      }
+
+      @tile.add(tile)
+    }
   }
 }
 
@@ -46,7 +72,8 @@ pub fn State.new() -> State { State {} }
 pub State is saved_state.Stored {
   fn rules(before: State, after: State, edit tx: saved_state.Tx) {
     are_fixed = after.committed.all_old_rows(before.committed, _ => false)
-    tx.guard_rule("a committed survey is never changed or removed", are_fixed)
+    kept_are_fixed = tx.keeps_rule("a committed survey is never changed or removed", are_fixed)
+    proved require kept_are_fixed
   }
 }
 
@@ -54,14 +81,21 @@ pub State is saved_state.Stored {
 
 // Returns what each committed survey found in the cell, in the order of their names.
 pub fn State.findings(self, cell: Cell) -> List<Finding> {
-  var findings = List<Finding>()
-  for row in @committed.all_with_key(it => it.tile, tile_of(cell)) {
-    if supersession.finding_in(row.value().survey.value, cell) is some(finding) {
-      findings.push(finding)
+  // The index hides no committed survey, and nothing else is found.
+  claim every name: Name {
+    if @committed.row(name) is some(entry) and entry.survey.soundings.has(cell) {
+      any finding in result { is_from(finding, entry.survey.value, cell) }
     }
   }
 
-  findings
+  claim every finding in result {
+    any name: Name {
+      @committed.row(name) is some(entry) and is_from(finding, entry.survey.value, cell)
+    }
+  }
+
+  nearby = @committed.all_with_key(it => it.tile, tile_of(cell)).values()
+  nearby.filter_map(entry => supersession.finding_in(entry.survey.value, cell))
 }
 
 pub fn State.verdict(self, cell: Cell) -> Verdict { supersession.judge(@findings(cell)) }
@@ -92,6 +126,17 @@ pub fn State.submit(edit self, survey: Frozen<Survey>) -> Int {
 
 // `reviewed` is the revision at which the caller reviewed or submitted the survey.
 pub fn State.commit(edit self, name: Name, reviewed: Int) -> Int {
+  // Nothing that the survey overlaps was committed after the review.
+  claim if succeeds {
+    (old @pending).row(name) is some(waiting)
+      and waiting.revision <= reviewed
+      and every other: Name {
+        if (old @committed).row(other) is some(earlier) and earlier.revision > reviewed {
+          every cell, _ in earlier.survey.soundings { not waiting.survey.soundings.has(cell) }
+        }
+      }
+  }
+
   entry = @pending_entry(name)
   if not @is_review_current(entry, reviewed) { fail Rejection.stale }
   @revision += 1

@@ -16,7 +16,19 @@ pub fn Verdict.least(self) -> Finding? {
   }
 }
 
+pub spec fn is_from(finding: Finding, survey: Survey, cell: Cell) -> Bool {
+  finding.survey == survey.header
+    and survey.soundings.get(cell) == finding.sounding
+    and finding.is_covered == survey.coverage.has(cell)
+}
+
 pub fn finding_in(survey: Survey, cell: Cell) -> Finding? {
+  claim if result is some(finding) {
+    is_from(finding, survey, cell)
+  } else {
+    not survey.soundings.has(cell)
+  }
+
   sounding = try survey.soundings.get(cell)
   Finding { survey: survey.header, sounding, is_covered: survey.coverage.has(cell) }
 }
