@@ -26,3 +26,20 @@ SPEC.md leaves these to us. Each has the answer that the program gives today.
 6. A review lists everywhere that the survey makes the water deeper, and a commit never deepens
    water that its review wouldn't have listed.
 7. A survey counts whole or not at all, and a confirmed one is never lost.
+
+## Other rules
+- A cell that two legs of a route touch is listed, and counted, once for each leg.
+- A corridor has round ends, so a single waypoint gives a circle. It includes a cell if it touches
+  even its edge, so a reported sounding may lie up to one cell's diagonal outside it.
+- A point on a cell's west or south edge belongs to that cell.
+- A cell that had no sounding isn't listed as deeper. One that gets shallower isn't listed either.
+- A survey can't be dated after the latest date that it is anywhere on Earth, and needs a sounding.
+- A fraction of a centimeter is refused. Coordinates go up to 10,000 km either way, depths and
+  offsets up to 12,000 m, and a half width up to 10 km. A line may have 64 KiB.
+- Of equally shallow soundings, a survey keeps the first that was sent, a cell gives the survey whose
+  name sorts first, and `LEAST` gives the first along the route.
+- A connection has one cursor, which `ROUTE` or `REVIEW` replaces.
+- `SUBMIT` ends the load even if it's refused. A load that isn't submitted ends with its connection.
+- An unknown command, a blank line, a wrong token or ten silent minutes closes the connection.
+- Anyone with a token may review, commit or discard any pending survey, and the log says who changed
+  what.

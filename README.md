@@ -1,3 +1,118 @@
 # Least Depth Along Passage
-A sounding database server that finds the shallowest known point in a corridor. It's being built:
-SPEC.md says what it will do.
+A sounding database server. Hydrographers load depth surveys, review where each would make the water
+deeper, and commit it. Anyone can then ask for the shallowest known point in a corridor, or for every
+least depth and unsurveyed gap along it.
+
+    stet build
+    export TOKEN=$(od -An -N16 -tx1 /dev/urandom | tr -d ' ')
+    TOKENS=ann:$TOKEN tmp/main --listen 127.0.0.1:7400 --data data
+
+`TOKENS` lists who may load and review, as `NAME:TOKEN,…`. There's no TLS, so use a tunnel beyond a
+network that you trust.
+
+## An example
+Connect with any TCP client, such as `nc`, and type the lines marked `>`, with your token. A multibeam
+survey made on 1.2 m of tide replaces part of a lead-line survey.
+
+    > AUTH $TOKEN
+    OK
+    > BEGIN lead-line 1931-06-02 C 0
+    OK
+    > COVER 0 0 30 10
+    OK
+    > SOUND 5 5 8.2  15 5 3.1  25 5 7.4
+    OK
+    > SUBMIT
+    OK revision=1 covered=3 sounded=3 surveyed=3
+    > COMMIT lead-line 1
+    OK revision=2
+
+    > BEGIN multibeam 2026-09-14 A1 -1.2
+    OK
+    > COVER 0 0 20 10
+    OK
+    > SOUND 4 4 9.1  12 6 9.05  17 3 8.85
+    OK
+    > SUBMIT
+    OK revision=3 covered=2 sounded=2 surveyed=2
+    > REVIEW multibeam
+    OK revision=3 deeper=1
+    > FETCH 100
+    DEEPER 10 0 3.10 15.00 5.00 lead-line 1931-06-02 C 7.65 17.00 3.00 multibeam 2026-09-14 A1
+    OK end
+    > COMMIT multibeam 3
+    OK revision=4
+
+    > LEAST 4 5 5 35 5
+    SHALLOWEST 20 20 0 7.40 25.00 5.00 lead-line 1931-06-02 C
+    OK revision=4 surveyed=3 unknown=1
+    > ROUTE 4 5 5 35 5
+    OK revision=4
+    > FETCH 100
+    DEPTH 0 0 0 7.90 4.00 4.00 multibeam 2026-09-14 A1
+    DEPTH 10 10 0 7.65 17.00 3.00 multibeam 2026-09-14 A1
+    DEPTH 20 20 0 7.40 25.00 5.00 lead-line 1931-06-02 C
+    UNKNOWN 30 30 0
+    OK end
+
+## What counts
+The sea is divided into 10 m cells, on one flat grid such as a UTM zone. A survey *surveys* a cell
+if it both covers it and has a sounding in it. It then supersedes that cell's soundings from earlier
+surveys of the same or poorer quality. A cell's least depth is the shallowest sounding that's left.
+A cell that nothing surveys is unknown, even if it has a sounding.
+
+## The protocol
+A request is one line of words. Its reply is any number of rows, and then one line that begins with
+`OK` or `ERR reason`. src/rejection.stet lists the reasons, apart from `busy` and `too_long`, which
+close the connection. All lengths are in meters, with up to two decimals.
+
+| After `AUTH token` | |
+|-|-|
+| `BEGIN name date quality offset` | Opens a load. The qualities, best first, are A1, A2, B, C and D. The offset is **added** to each depth, so it's negative if the water stood above the common level. |
+| `COVER west south east north` | Adds a rectangle of whole cells to the coverage. |
+| `SOUND east north depth …` | Adds soundings, and keeps the shallowest in each cell. A negative depth dries. |
+| `SUBMIT`, `ROLLBACK` | Ends the load. `SUBMIT` saves it as pending, and it doesn't count yet. After any `ERR` in a load, it can't be submitted. |
+| `REVIEW name` | Opens a cursor of `DEEPER cell before after`, where those are soundings. Any connection can review. |
+| `COMMIT name revision` | Makes a pending survey count. Pass the revision from `REVIEW` or `SUBMIT`. It's refused as `stale` if a survey with a sounding in one of the same cells has been committed since. |
+| `DISCARD name` | Removes a pending survey. |
+| `SURVEYS` | Lists the `COMMITTED` and `PENDING` surveys. Check it if a write got no reply, or `ERR unsure`. |
+
+| For anyone | |
+|-|-|
+| `LEAST half-width east north …` | Gives `SHALLOWEST along cell sounding`, if there's any sounding, and counts the cells. **Unless `unknown=0`, the corridor may be shallower.** |
+| `ROUTE half-width east north …` | Opens a cursor of `DEPTH along cell sounding` and `UNKNOWN along cell [sounding]`, for each cell that the corridor touches, in order along the route. |
+| `FETCH count` | Gives up to 10,000 rows, and `OK more` or `OK end`. A cursor doesn't see later changes, and any `ERR` closes it. |
+| `CELL east north` | Gives that cell's `DEPTH` or `UNKNOWN`, and each survey's sounding as `COUNTS` or `SUPERSEDED`. |
+
+In a row, *along* is whole meters along the route, *cell* is its southwest corner, and *sounding* is
+`depth east north survey date quality`.
+
+## What's proved
+- **Thinning.** A load keeps the shallowest sounding in each cell. A cell's least depth is a sounding
+  that counts, and none that counts is shallower.
+- **Poorer surveys.** A sounding counts unless a later survey that's at least as good surveys its
+  cell. So adding a poorer survey than the one that gives a cell its least depth never deepens it.
+- **Unknown water.** A cell is judged on every committed survey that has a sounding in it, and on
+  nothing else. It's unknown exactly when none of those covers it.
+- **Exact depths.** A kept depth is the reading plus the offset, to the centimeter.
+- **Reviews.** A review picks exactly the cells whose least depth is greater with the survey added.
+  A commit is refused if a survey that shares a sounded cell was committed after the given revision.
+- A committed survey is never changed or removed.
+
+The rest is only tested. That includes which cells a corridor touches, adding them up for `LEAST`,
+reading and writing numbers and rows, cursors, sign-in, and that confirmed writes survive crashes and
+power failures. The tests compare the geometry with a second method, and the whole server with a
+plain list of soundings.
+
+## Sizes
+A survey may have a million cells (100 km²), which take about 130 MB of memory once saved. Allow
+1 GB more for loading one that large. Saving it holds up other clients for a second or two, as does
+the store's occasional rewrite of it. `LEAST` takes corridors of up to 20 million cells, at about two
+million a second, and is slower where many surveys overlap.
+
+## The code
+- **main** starts the server, **talk** handles a connection, **protocol** parses requests and **rows**
+  writes replies.
+- **load** is the transaction that builds a **survey** on the **grid**, and **state** saves surveys.
+- **supersession** decides what counts in a cell, and **review** finds what gets deeper.
+- **corridor** finds a route's cells, for a **cursor** or a **summary**.
