@@ -2,6 +2,7 @@
 import random
 import tasks
 import server/scenarios { close, power_loss, set_disk_fault, start, wait, write_bytes }
+import ./rejection { Rejection }
 
 with scenarios
 
@@ -82,17 +83,78 @@ test "a load that's rolled back or cut off leaves nothing" {
   })
 }
 
-test "a refused request spoils the load" {
+// A request that's refused for this reason during a load, when "waiting" is a pending survey. Every
+// reason has to be listed, so that a new one is tried too.
+table refused_in_load(reason: Rejection) -> Str? {
+  :command              => "SUOND 2 2 4"
+  :arguments            => "SOUND 2 2 4 3 3"
+  :denied               => "AUTH guess"
+  :bad_name             => "REVIEW Waiting"
+  :bad_date             => "BEGIN bay 2020-13-01 B 0"
+  :bad_quality          => "BEGIN bay 2020-05-01 E 0"
+  :bad_position         => "SOUND 2 2 4 3.001 3 4"
+  :bad_depth            => "SOUND 2 2 4,5"
+  :bad_block            => "COVER 0 0 15 10"
+  :bad_width            => "LEAST wide 5 5"
+  :bad_count            => "FETCH all"
+  :bad_revision         => "COMMIT waiting latest"
+  :too_many_cells       => "COVER 0 0 10010 10000"
+  :too_large            => "LEAST 200 0 5 9000000 5"
+  :exists               => "BEGIN waiting 2020-05-01 B 0"
+  :not_pending          => "DISCARD bay"
+  :stale                => "COMMIT waiting 0"
+  :loading              => "BEGIN bay 2020-05-01 B 0"
+  :no_cursor            => "FETCH 1"
+
+  // These need a bad disk.
+  :not_saved or :unsure => none
+
+  // These are never given to a load that's open and stays so.
+  :sign_in or :future or :no_load or :no_soundings or :spoiled => none
+}
+
+test "a refused request spoils the load, whatever the reason" {
   with_server(() => {
-    for (request, reason) in [
-      ("SOUND 2 2 4,5", "bad_depth"),
-      ("BEGIN bay 2020-05-01 B 0", "loading"),
-      ("COVER 0 0 10010 10000", "too_many_cells"),
-    ] {
-      load("ann", "bar 2020-05-01 B 0", ["SOUND 1 1 5"])
-      expect send_all("ann", [request, "SOUND 3 3 6", "SUBMIT", "SURVEYS"])
-        == ["ERR {reason}", "ERR spoiled", "ERR spoiled", "OK revision=0"]
+    _ = submit("bo", "waiting 2020-05-01 B 0", ["SOUND 1 1 5"])
+    for reason in Rejection.all {
+      request = refused_in_load(reason) else continue
+      load(reason.name, "bar 2020-05-01 B 0", ["SOUND 1 1 5"])
+      replies = send_all(reason.name, [request, "SOUND 3 3 6", "COVER 0 0 10 10", "SUBMIT"])
+      later = if reason is :command | :denied { 0 } else { 3 }
+      expect replies == ["ERR {reason.name}"] + List.filled(later, Text("ERR spoiled"))
+      expect send("bo", "SURVEYS")
+        == "PENDING waiting 2020-05-01 B offset=0.00 revision=1\nOK revision=1"
     }
+  })
+}
+
+test "a change that can't be saved spoils the load too" {
+  with_server(() => {
+    _ = submit("bo", "waiting 2020-05-01 B 0", ["SOUND 1 1 5"])
+    load("ann", "bar 2020-05-01 B 0", ["SOUND 1 1 5"])
+    set_disk_fault(:full)
+    expect send_all("ann", ["DISCARD waiting", "SUBMIT"]) == ["ERR not_saved", "ERR spoiled"]
+  })
+}
+
+test "a line that isn't text, or is too long, ends the load with its connection" {
+  with_server(() => {
+    lines = [concat(["SOUND 2 2 4", [u8(0xff)]]), concat(["SOUND", " 2 2 4".repeat(11_000)])]
+    for index, line in lines {
+      load("ann-{index}", "bar 2020-05-01 B 0", ["SOUND 1 1 5"])
+      expect write_bytes("ann-{index}", concat([line, "\nSUBMIT\n"]), 1s).is_closed()
+      expect send("bo", "SURVEYS") == "OK revision=0"
+    }
+  })
+}
+
+test "a spoiled load stays spoiled until it ends, and leaves nothing in the next" {
+  with_server(() => {
+    load("ann", "bar 2020-05-01 B 0", ["COVER 0 0 20 10", "SOUND 11 1 5"])
+    expect send_all("ann", ["SOUND", "BEGIN bar 2020-05-01 B 0", "SOUND 1 1 5", "ROLLBACK"])
+      == ["ERR arguments", "ERR loading", "ERR spoiled", "OK"]
+    load("ann", "bar 2020-05-01 B 0", ["SOUND 1 1 5"])
+    expect send("ann", "SUBMIT") == "OK revision=1 covered=0 sounded=1 surveyed=0"
   })
 }
 
