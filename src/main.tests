@@ -250,16 +250,91 @@ test "coverage with no sounding neither removes a shallow point nor makes water 
   })
 }
 
-// This runs many times, with a crash, a power loss, a full disk or a failed sync at each step.
+// ## Failures
+// Each of these runs many times, with a crash, a power loss, a full disk or a failed sync at each
+// step of one change. The survey has two cells, which are far apart.
+
+const bar_header = "bar 2020-05-01 B 0"
+const bar_lines: [Str] = ["COVER 0 0 10 10", "SOUND 1 1 5 9001 1 6"]
+
+// What the server says of the survey and its cells.
+fn bar_status(connection: Str) -> List<Text> {
+  send_all(connection, ["SURVEYS", "CELL 1 1", "CELL 9001 1"])
+}
+
+fn bar_absent(revision: Int) -> List<Text> {
+  ok = "OK revision={revision}"
+  [ok, "UNKNOWN 0 0", ok, "UNKNOWN 9000 0", ok]
+}
+
+fn bar_pending() -> List<Text> {
+  [Text("PENDING bar 2020-05-01 B offset=0.00 revision=1")] + bar_absent(1)
+}
+
+fn bar_committed() -> List<Text> {
+  [
+    "COMMITTED bar 2020-05-01 B offset=0.00 revision=2",
+    "OK revision=2",
+    "DEPTH 0 0 5.00 1.00 1.00 bar 2020-05-01 B",
+    "COUNTS 5.00 1.00 1.00 bar 2020-05-01 B covered",
+    "OK revision=2",
+    "UNKNOWN 9000 0 6.00 9001.00 1.00 bar 2020-05-01 B",
+    "COUNTS 6.00 9001.00 1.00 bar 2020-05-01 B spot",
+    "OK revision=2",
+  ]
+}
+
+// Sends the request while things fail, and returns whether it took effect. The reply mustn't say
+// otherwise, and nor must the server after another power failure.
+fn send_with_faults(request: Str, before: List<Text>, after: List<Text>) -> Bool {
+  reply = simulate(() => send("ann", request))
+
+  seen = bar_status("bo")
+  if reply.starts_with("OK") {
+    expect seen == after
+  } else if reply == "ERR not_saved" {
+    expect seen == before
+  } else {
+    expect reply is "" | "ERR unsure"
+    expect seen == before or seen == after
+  }
+
+  power_loss()
+  start([])
+  expect bar_status("cy") == seen
+  seen == after
+}
+
+test "whatever fails, a survey is submitted whole or not at all, and a confirmed one is kept" {
+  with_server(() => {
+    load("ann", bar_header, bar_lines)
+    if not send_with_faults("SUBMIT", before: bar_absent(0), after: bar_pending()) {
+      expect submit("cy", bar_header, bar_lines) == 1
+    }
+
+    expect send("cy", "COMMIT bar 1") == "OK revision=2"
+    expect bar_status("cy") == bar_committed()
+  })
+}
+
 test "whatever fails, a survey counts whole or not at all, and a confirmed one is kept" {
   with_server(() => {
-    _ = submit("ann", "bar 2020-05-01 B 0", ["COVER 0 0 10 10", "SOUND 1 1 5 9001 1 6"])
-    reply = simulate(() => send("ann", "COMMIT bar 1"))
+    _ = submit("ann", bar_header, bar_lines)
+    was_saved = send_with_faults("COMMIT bar 1", before: bar_pending(), after: bar_committed())
+    expect send("cy", "COMMIT bar 1") == if was_saved { "ERR not_pending" } else { "OK revision=2" }
+    expect bar_status("cy") == bar_committed()
+  })
+}
 
-    seen = send_all("bo", ["SURVEYS", "CELL 1 1", "CELL 9001 1"]).map(line => Text(line.cut(' ').0))
-    was_saved = seen == ["COMMITTED", "OK", "DEPTH", "COUNTS", "OK", "UNKNOWN", "COUNTS", "OK"]
-    was_dropped = seen == ["PENDING", "OK", "UNKNOWN", "OK", "UNKNOWN", "OK"]
-    expect (was_saved and reply != "ERR not_saved") or (was_dropped and not reply.starts_with("OK"))
+test "whatever fails, a survey is discarded or kept whole, and a confirmed discard stays" {
+  with_server(() => {
+    _ = submit("ann", bar_header, bar_lines)
+    if send_with_faults("DISCARD bar", before: bar_pending(), after: bar_absent(2)) {
+      expect send("cy", "COMMIT bar 1") == "ERR not_pending"
+    } else {
+      expect send("cy", "COMMIT bar 1") == "OK revision=2"
+      expect bar_status("cy") == bar_committed()
+    }
   })
 }
 
