@@ -360,6 +360,49 @@ test "a review lists the cells that get deeper, and no others" {
   })
 }
 
+test "a review's cursor keeps its rows, whatever happens to the survey meanwhile" {
+  with_server(() => {
+    commit("old 1990-05-01 C 0", ["SOUND 1 -9 5 1 11 6"])
+    coverage = "COVER 0 -10 10 20"
+    _ = submit("ann", "new 2020-05-01 B 0", [coverage, "SOUND 2 -8 7 2 12 8"])
+    expect send_all("bo", ["REVIEW new", "FETCH 1"]) == [
+      "OK revision=3 deeper=2",
+      "DEEPER 0 -10 5.00 1.00 -9.00 old 1990-05-01 C 7.00 2.00 -8.00 new 2020-05-01 B",
+      "OK more",
+    ]
+
+    match each(Meanwhile.all) {
+      :committed => expect send("ann", "COMMIT new 3") == "OK revision=4"
+      :committed_by_reviewer => expect send("bo", "COMMIT new 3") == "OK revision=4"
+      :discarded => expect send("ann", "DISCARD new") == "OK revision=4"
+      :replaced => {
+        expect send("ann", "DISCARD new") == "OK revision=4"
+        expect submit("ann", "new 2021-05-01 A1 0", [coverage, "SOUND 3 13 1"]) == 5
+      }
+      :outdone => commit("newer 2021-05-01 A1 0", [coverage, "SOUND 3 13 9"])
+    }
+
+    expect send_all("bo", ["FETCH 9"])
+      == ["DEEPER 0 10 6.00 1.00 11.00 old 1990-05-01 C 8.00 2.00 12.00 new 2020-05-01 B", "OK end"]
+  })
+}
+
+type Meanwhile = committed | committed_by_reviewer | discarded | replaced | outdone
+
+test "a review and a route replace each other's cursor, and only on their own connection" {
+  with_server(() => {
+    commit("old 1990-05-01 C 0", ["SOUND 1 1 5"])
+    _ = submit("ann", "new 2020-05-01 B 0", ["COVER 0 0 10 10", "SOUND 2 2 7"])
+    expect send_all("bo", ["ROUTE 0 55 5", "REVIEW new"])
+      == ["OK revision=3", "OK revision=3 deeper=1"]
+    expect send_anonymously("pilot", ["FETCH 9"]) == ["ERR no_cursor"]
+    expect send_all("cy", ["REVIEW new", "ROUTE 0 55 5", "FETCH 9"])
+      == ["OK revision=3 deeper=1", "OK revision=3", "UNKNOWN 0 50 0", "OK end"]
+    expect send_all("bo", ["FETCH 9"])
+      == ["DEEPER 0 0 5.00 1.00 1.00 old 1990-05-01 C 7.00 2.00 2.00 new 2020-05-01 B", "OK end"]
+  })
+}
+
 test "a commit can't remove a shallow point that was committed after its review" {
   with_server(() => {
     _ = submit("ann", "new 2020-05-01 A1 0", ["COVER 0 0 10 10", "SOUND 1 1 9"])
