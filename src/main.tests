@@ -2,6 +2,7 @@
 import random
 import tasks
 import server/scenarios { close, power_loss, set_disk_fault, start, wait, write_bytes }
+import ./model
 import ./rejection { Rejection }
 
 with scenarios
@@ -360,6 +361,25 @@ test "a review lists the cells that get deeper, and no others" {
   })
 }
 
+test "on a tie, a review shows the sounding that the cell has after the commit" {
+  with_server(() => {
+    commit("wreck 1990-05-01 C 0", ["SOUND 1 1 2"])
+    commit("middle 2000-05-01 A1 0", ["SOUND 2 2 7"])
+    (name, after) = each(
+      ("first", "7.00 3.00 3.00 first 2020-05-01 B"),
+      ("third", "7.00 2.00 2.00 middle 2000-05-01 A1"),
+    )
+
+    _ = submit("ann", "{name} 2020-05-01 B 0", ["COVER 0 0 10 10", "SOUND 3 3 7"])
+    expect send_all("bo", ["REVIEW {name}", "FETCH 9", "COMMIT {name} 5", "CELL 5 5"])[1..5] == [
+      "DEEPER 0 0 2.00 1.00 1.00 wreck 1990-05-01 C {after}",
+      "OK end",
+      "OK revision=6",
+      "DEPTH 0 0 {after}",
+    ]
+  })
+}
+
 test "a review's cursor keeps its rows, whatever happens to the survey meanwhile" {
   with_server(() => {
     commit("old 1990-05-01 C 0", ["SOUND 1 -9 5 1 11 6"])
@@ -561,130 +581,92 @@ test "a line that's too long closes the connection" {
 }
 
 // ## A plain model
-// It keeps every sounding, in centimeters, and calls nothing of the server's. Its sea is one row of
-// four cells, which lie either side of the origin so that they're in two of the index's tiles.
 
-const model_columns = [-2, -1, 0, 1]
-const best_first = ["A1", "A2", "B", "C", "D"]
+// A pending survey, with the revision and the rows of its latest review.
+data Waiting { survey: model.Survey, reviewed: Int, rows: List<Text>, is_stale: Bool = false }
 
-data ModelSounding { column: Int, cm: Int }
+// What the server should have. `chart` is the committed surveys.
+type Office { chart: List<model.Survey> = [], waiting: List<Waiting> = [], revision: Int = 0 }
 
-data ModelSurvey {
-  name: Text,
-  year: Int,
-  poorness: Int,
-  offset_cm: Int,
-  covered: List<Int>,
-  soundings: List<ModelSounding>,
+fn Office.submit(edit self, survey: model.Survey) {
+  requests = survey.requests()
+  expect send_all("ann", requests.map(line => line[..])) == List.filled(requests.size, Text("OK"))
+  @revision += 1
+  expect send("ann", "SUBMIT") == "OK revision={@revision} {survey.cell_counts()}"
+  @waiting.push(@review(survey))
 }
 
-fn ModelSurvey.surveys(self, column: Int) -> Bool {
-  @covered.has(column) and @soundings.any(sounding => sounding.column == column)
+fn Office.review(self, survey: model.Survey) -> Waiting {
+  rows = model.deeper_rows(@chart, @chart + [survey])
+  expect send_all("bo", ["REVIEW {survey.name}", "FETCH 99"])
+    == ["OK revision={@revision} deeper={rows.size}"] + rows + [Text("OK end")]
+  Waiting { survey, reviewed: @revision, rows }
 }
 
-fn model_depth(chart: [ModelSurvey], column: Int) -> Int? {
-  var depths = List<Int>()
-  for it in chart {
-    if chart.any(
-      other => other.surveys(column) and other.year > it.year and other.poorness <= it.poorness
-    ) {
-      continue
-    }
-
-    for sounding in it.soundings {
-      if sounding.column == column { depths.push(sounding.cm + it.offset_cm) }
-    }
+fn Office.commit(edit self, index: Int) {
+  var it = @waiting.remove(index)
+  if it.is_stale {
+    expect send("bo", "COMMIT {it.survey.name} {it.reviewed}") == "ERR stale"
+    it = @review(it.survey)
   }
 
-  depths.min()
-}
+  @revision += 1
+  expect send("bo", "COMMIT {it.survey.name} {it.reviewed}") == "OK revision={@revision}"
 
-fn model_deepened(chart: [ModelSurvey], added: ModelSurvey) -> List<Int> {
-  model_columns.filter(column => {
-    model_depth(chart, column) is some(before)
-      and model_depth(chart + [added], column) is some(after)
-      and after > before
-  })
-}
-
-fn meters(cm: Int) -> Text {
-  "{if cm < 0 { "-" } else { "" }}{cm.abs() / 100}.{(cm.abs() % 100).zero_pad(2)}"
-}
-
-fn random_survey(edit rng: random.Rng, name: Str) -> ModelSurvey {
-  ModelSurvey {
-    name,
-    year: 2000 + rng.below(4),
-    poorness: rng.below(5),
-    offset_cm: rng.below(7) - 3,
-    covered: model_columns.filter(_ => rng.below(4) > 0),
-    soundings: List.filled_by(1 + rng.below(8), _ => {
-      ModelSounding { column: rng.below(4) - 2, cm: rng.below(12) - 2 }
-    }),
+  // However long ago the review was, the commit deepens just what it listed.
+  expect model.deeper_rows(@chart, @chart + [it.survey]) == it.rows
+  @chart.push(it.survey)
+  for edit other in @waiting {
+    if other.survey.shares_a_cell_with(it.survey) { other.is_stale = true }
   }
 }
 
-fn submit_model(it: ModelSurvey) {
-  lines = it.covered.map(column => "COVER {10 * column} 0 {10 * column + 10} 10")
-    + it.soundings.map(sounding => "SOUND {10 * sounding.column} 0 {meters(sounding.cm)}")
-  header = "{it.name} {it.year}-01-01 {best_first[it.poorness]} {meters(it.offset_cm)}"
-  _ = submit("ann", header, lines.map(line => line[..]))
+fn Office.discard(edit self, index: Int) {
+  @revision += 1
+  expect send("bo", "DISCARD {@waiting.remove(index).survey.name}") == "OK revision={@revision}"
 }
 
-// Returns the revision, and the columns that are listed as deeper.
-fn review_model(it: ModelSurvey) -> (Int, List<Int>) {
-  lines = send_all("bo", ["REVIEW {it.name}", "FETCH 9"])
-  columns = lines[1..lines.size - 1].map(line => {
-    (line.words().get(1)?.to_int() else panic("no cell in {line}")) / 10
-  })
+// What anyone is told depends on the committed surveys alone.
+fn Office.expect_chart(self) {
+  expect send_anonymously("pilot", ["ROUTE {model.corridor}", "FETCH 99"])
+    == ["OK revision={@revision}"] + model.route_rows(@chart) + [Text("OK end")]
+  expect send_anonymously("pilot", ["LEAST {model.corridor}"])
+    == model.least_reply(@chart, @revision)
 
-  (revision_in(lines[0]), columns)
+  requests = model.sea().map(((west, south)) => "CELL {west} {south}")
+  lines = send_anonymously("pilot", requests.map(line => line[..]))
+  expect lines.filter(line => line.cut(' ').0 is "DEPTH" | "UNKNOWN")
+    == model.sea().map(cell => model.cell_row(@chart, cell))
 }
 
-fn expect_chart(chart: [ModelSurvey]) {
-  lines = send_anonymously("pilot", ["ROUTE 1 -15 5 15 5", "FETCH 9", "LEAST 1 -15 5 15 5"])
-  var unknown = 0
-  for index, column in model_columns {
-    is_surveyed = chart.any(it => it.surveys(column))
-    if not is_surveyed { unknown += 1 }
-    place = "{if is_surveyed { "DEPTH" } else { "UNKNOWN" }} {10 * index} {10 * column} 0"
-    expected = if model_depth(chart, column) is some(cm) { "{place} {meters(cm)}" } else { place }
-    expect lines[index + 1].words().list().first_items(5).join(" ") == expected
+fn restart_after_power_loss() {
+  for connection in ["ann", "bo", "pilot"] {
+    expect send_all(connection, []).is_empty()  // Only an open connection can be closed.
+    close(connection)
   }
 
-  least = model_columns.filter_map(column => model_depth(chart, column)).min()
-  shallowest = lines.first_where(line => line.starts_with("SHALLOWEST"))
-  expect shallowest.map(line => Text(line.words().list()[4])) == least.map(cm => meters(cm))
-  expect lines[lines.size - 1].ends_with(" surveyed={4 - unknown} unknown={unknown}")
+  power_loss()
+  start([])
 }
 
-// Surveys are reviewed in pairs and then committed, so the second one's review may be out of date.
+// Several surveys wait at once, and are committed in any order, so some reviews are out of date.
 test "the server agrees with a plain list of soundings" (seed: u64) {
   with_server(() => {
-    var rng = random.new(seed), chart = List<ModelSurvey>()
+    var rng = random.new(seed), office = Office {}
     for round in 0..3 {
-      pair = List.filled_by(2, index => random_survey(edit rng, "s{round}-{index}"))
-      for it in pair { submit_model(it) }
+      for index in 0..3 {
+        office.submit(model.random_survey(edit rng, "s{rng.below(10)}-{round}-{index}"))
+      }
 
-      reviews = pair.map(it => review_model(it))
-      for index, it in pair {
-        var review = copy reviews[index]
-        var reply = send("bo", "COMMIT {it.name} {review.0}")
-        if index == 1 and reply == "ERR stale" {
-          review = review_model(it)
-          reply = send("bo", "COMMIT {it.name} {review.0}")
-        }
-
-        expect reply.starts_with("OK")
-        expect review.1 == model_deepened(chart, it)
-        chart.push(it)
-        expect_chart(chart)
+      if rng.below(4) == 0 { restart_after_power_loss() }
+      if rng.below(2) == 0 { office.discard(rng.below(office.waiting.size)) }
+      for _ in 0..2 {
+        office.commit(rng.below(office.waiting.size))
+        office.expect_chart()
       }
     }
 
-    power_loss()
-    start([])
-    close("pilot")
-    expect_chart(chart)
+    restart_after_power_loss()
+    office.expect_chart()
   })
 }

@@ -48,7 +48,12 @@ pub spec fn counts(finding: Finding, findings: [Finding]) -> Bool {
   }
 }
 
-// Of findings that are equally shallow, this returns the first.
+// A tie goes by name, so that a review shows the very sounding that the cell has after the commit.
+fn Finding.comes_before(self, other: Finding) -> Bool {
+  @sounding.depth < other.sounding.depth
+    or (@sounding.depth == other.sounding.depth and @survey.name < other.survey.name)
+}
+
 fn least_depth(findings: [Finding]) -> Finding? {
   claim if result is some(least) { findings.has(least) and counts(least, findings) }
   claim every finding in findings {
@@ -59,7 +64,7 @@ fn least_depth(findings: [Finding]) -> Finding? {
 
   var least: Finding? = none
   for finding in findings {
-    if least is some(found) and found.sounding.depth <= finding.sounding.depth { continue }
+    if least is some(found) and not finding.comes_before(found) { continue }
     if not findings.any(other => other.supersedes(finding)) { least = finding }
   }
 
