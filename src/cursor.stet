@@ -27,6 +27,11 @@ pub fn Cursor.of_review(
 }
 
 pub fn Cursor.next_row(edit self) -> Text? {
+  // A route's row gives the truth about the cell that it names.
+  claim before rows.passing_row(passing, verdict) {
+    (old @snapshot).agrees_with(verdict, passing.cell)
+  }
+
   match edit @source {
     :route(scan) => {
       passing = try scan.next()

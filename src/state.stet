@@ -79,6 +79,42 @@ pub State is saved_state.Stored {
 
 // ## Reading
 
+// Whether this is what a committed survey found in the cell.
+pub spec fn State.has_found(self, finding: Finding, cell: Cell) -> Bool {
+  any name: Name {
+    @committed.row(name) is some(entry) and is_from(finding, entry.survey.value, cell)
+  }
+}
+
+// Whether a committed survey both covers the cell and has a sounding in it.
+pub spec fn State.is_surveyed(self, cell: Cell) -> Bool {
+  any name: Name {
+    @committed.row(name) is some(entry) and entry.survey.surveys(cell)
+  }
+}
+
+// A finding counts unless a later committed survey, which is at least as good, surveys its cell.
+pub spec fn State.counts(self, finding: Finding, cell: Cell) -> Bool {
+  @has_found(finding, cell) and every name: Name {
+    if @committed.row(name) is some(entry) and entry.survey.surveys(cell) {
+      entry.survey.header.date <= finding.survey.date
+        or entry.survey.header.quality.rank < finding.survey.quality.rank
+    }
+  }
+}
+
+// Whether this is the truth about the cell, going by all of the committed surveys.
+pub spec fn State.agrees_with(self, verdict: Verdict, cell: Cell) -> Bool {
+  // **Unknown water.** It's unknown unless it has been surveyed.
+  (verdict is :surveyed(_)) == @is_surveyed(cell) and match verdict.least() {
+    // **Thinning.** Its least depth is a sounding that counts, and none that counts is shallower.
+    some(least) => @counts(least, cell) and every other: Finding {
+      if @counts(other, cell) { least.sounding.depth <= other.sounding.depth }
+    }
+    none => every other: Finding { not @has_found(other, cell) }
+  }
+}
+
 // Returns what each committed survey found in the cell, in the order of their names.
 pub fn State.findings(self, cell: Cell) -> List<Finding> {
   // The index hides no committed survey, and nothing else is found.
@@ -88,17 +124,17 @@ pub fn State.findings(self, cell: Cell) -> List<Finding> {
     }
   }
 
-  claim every finding in result {
-    any name: Name {
-      @committed.row(name) is some(entry) and is_from(finding, entry.survey.value, cell)
-    }
-  }
+  claim every finding: Finding { result.has(finding) == @has_found(finding, cell) }
 
   nearby = @committed.all_with_key(it => it.tile, tile_of(cell)).values()
   nearby.filter_map(entry => supersession.finding_in(entry.survey.value, cell))
 }
 
-pub fn State.verdict(self, cell: Cell) -> Verdict { supersession.judge(@findings(cell)) }
+pub fn State.verdict(self, cell: Cell) -> Verdict {
+  claim @agrees_with(result, cell)
+
+  supersession.judge(@findings(cell))
+}
 
 pub fn State.pending_entry(self, name: Name) -> Entry {
   @pending.get(name) else fail Rejection.not_pending

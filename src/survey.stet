@@ -98,6 +98,10 @@ pub fn Survey.add_coverage(edit self, block: Block) {
   }
 }
 
+pub spec fn Survey.surveys(self, cell: Cell) -> Bool {
+  @coverage.has(cell) and @soundings.has(cell)
+}
+
 // The number of cells that it both covers and has a sounding in.
 pub fn Survey.surveyed_count(self) -> Int { @soundings.count((cell, _) => @coverage.has(cell)) }
 

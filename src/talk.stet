@@ -18,7 +18,6 @@ import ./review
 import ./rows
 import ./state { database, State }
 import ./summary
-import ./supersession
 import ./survey { Name }
 
 const max_line_size = 64 << 10
@@ -157,8 +156,10 @@ fn list_surveys(edit connection: Connection, state: State) {
 }
 
 fn explain_cell(edit connection: Connection, state: State, cell: Cell) {
+  claim before rows.cell_row(shown, verdict) { shown == cell and state.agrees_with(verdict, cell) }
+
   findings = state.findings(cell)
-  connection.send(rows.cell_row(cell, supersession.judge(findings)))
+  connection.send(rows.cell_row(cell, state.verdict(cell)))
   for finding in findings { connection.send(rows.finding_row(finding, findings)) }
 
   connection.send("OK revision={state.revision}\n")
