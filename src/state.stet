@@ -74,7 +74,31 @@ pub State is saved_state.Stored {
     are_fixed = after.committed.all_old_rows(before.committed, _ => false)
     kept_are_fixed = tx.keeps_rule("a committed survey is never changed or removed", are_fixed)
     proved require kept_are_fixed
+
+    if not tx.skips_proof {
+      proved require after.follows(before)
+    }
   }
+}
+
+// What any number of changes leave true. It's what lets a revision stand for all that a reviewer
+// saw: no committed survey has gone, and whatever has been saved since has a later revision.
+pub spec fn State.follows(self, earlier: State) -> Bool {
+  earlier.revision <= @revision and every name: Name {
+    (identical(@committed.row(name), earlier.committed.row(name))
+        or (earlier.committed.row(name) is none
+          and @committed.row(name) is some(added)
+          and added.revision > earlier.revision))
+      and if @pending.row(name) is some(waiting) and waiting.revision <= earlier.revision {
+        identical(@pending.row(name), earlier.pending.row(name))
+      }
+  }
+}
+
+// The rules prove it of each change, and so it holds after none or many.
+pub proof fn follows_through(first: State, second: State, third: State) {
+  claim first.follows(first)
+  claim if second.follows(first) and third.follows(second) { third.follows(first) }
 }
 
 // ## Reading
@@ -144,6 +168,18 @@ pub fn State.check_name_is_free(self, name: Name) {
   if @pending.has(name) or @committed.has(name) { fail Rejection.exists }
 }
 
+// Whether a review at that revision was of this very survey, and nothing that the survey overlaps
+// has been committed since.
+pub spec fn State.may_commit(self, name: Name, reviewed: Int) -> Bool {
+  @pending.row(name) is some(waiting)
+    and waiting.revision <= reviewed <= @revision
+    and every other: Name {
+      if @committed.row(other) is some(since) and since.revision > reviewed {
+        every cell, _ in since.survey.soundings { not waiting.survey.soundings.has(cell) }
+      }
+    }
+}
+
 // Whether a review at that revision was of this very survey, and would list the same cells now.
 fn State.is_review_current(self, entry: Entry, reviewed: Int) -> Bool {
   entry.revision <= reviewed <= @revision and not @committed.all().values().any(other => {
@@ -154,6 +190,20 @@ fn State.is_review_current(self, entry: Entry, reviewed: Int) -> Bool {
 // ## Changes, which each return the new revision
 
 pub fn State.submit(edit self, survey: Frozen<Survey>) -> Int {
+  spec name = survey.header.name
+
+  // Only a name that's taken is refused.
+  claim fails == ((old @pending).row(name) is not none or (old @committed).row(name) is not none)
+
+  // The whole survey is pending, under the new revision, and nothing else changes.
+  claim if succeeds {
+    result == @revision == old @revision + 1
+      and identical(@pending.row(name), some(Entry { survey, revision: result }))
+      and @pending.differs_only_at(old @pending, name)
+  }
+
+  claim identical(@committed, old @committed)
+
   @check_name_is_free(survey.header.name)
   @revision += 1
   @pending.insert(survey.header.name, Entry { survey, revision: @revision })
@@ -162,16 +212,8 @@ pub fn State.submit(edit self, survey: Frozen<Survey>) -> Int {
 
 // `reviewed` is the revision at which the caller reviewed or submitted the survey.
 pub fn State.commit(edit self, name: Name, reviewed: Int) -> Int {
-  // Nothing that the survey overlaps was committed after the review.
-  claim if succeeds {
-    (old @pending).row(name) is some(waiting)
-      and waiting.revision <= reviewed
-      and every other: Name {
-        if (old @committed).row(other) is some(earlier) and earlier.revision > reviewed {
-          every cell, _ in earlier.survey.soundings { not waiting.survey.soundings.has(cell) }
-        }
-      }
-  }
+  claim succeeds == (old self).may_commit(name, reviewed)
+  claim if succeeds { @is_commit_of(old self, name) and result == @revision }
 
   entry = @pending_entry(name)
   if not @is_review_current(entry, reviewed) { fail Rejection.stale }
@@ -181,7 +223,30 @@ pub fn State.commit(edit self, name: Name, reviewed: Int) -> Int {
   @revision
 }
 
+// The whole survey has gone from pending to committed, under the new revision, and nothing else has
+// changed.
+pub spec fn State.is_commit_of(self, before: State, name: Name) -> Bool {
+  @revision == before.revision + 1
+    and before.pending.row(name) is some(waiting)
+    and before.committed.row(name) is none
+    and @pending.row(name) is none
+    and @committed.row(name) is some(saved)
+    and identical(saved.survey, waiting.survey)
+    and saved.revision == @revision
+    and @pending.differs_only_at(before.pending, name)
+    and @committed.differs_only_at(before.committed, name)
+}
+
 pub fn State.discard(edit self, name: Name) -> Int {
+  claim fails == ((old @pending).row(name) is none)
+  claim if succeeds {
+    result == @revision == old @revision + 1
+      and @pending.row(name) is none
+      and @pending.differs_only_at(old @pending, name)
+  }
+
+  claim identical(@committed, old @committed)
+
   if not @pending.has(name) { fail Rejection.not_pending }
   @revision += 1
   @pending.remove(name)
