@@ -17,12 +17,14 @@ pub fn Cursor.along(take snapshot: Frozen<State>, take corridor: Corridor) -> Cu
   Cursor { snapshot, source: :route(Scan(corridor)) }
 }
 
-// `cells` are those that the survey deepens in this snapshot.
 pub fn Cursor.of_review(
   take snapshot: Frozen<State>,
   take survey: Frozen<Survey>,
   take cells: List<Cell>,
 ) -> Cursor {
+  // `cells` are those that the survey deepens in this snapshot.
+  proved require cells == review.deepened_cells(snapshot.value, survey.value)
+
   Cursor { snapshot, source: :review(Review { survey, cells }) }
 }
 
@@ -30,6 +32,13 @@ pub fn Cursor.next_row(edit self) -> Text? {
   // A route's row gives the truth about the cell that it names.
   claim before rows.passing_row(passing, verdict) {
     (old @snapshot).agrees_with(verdict, passing.cell)
+  }
+
+  // A review's row gives what it found of the cell that it names, which is the next on its list.
+  claim before rows.deeper_row(cell, deepening) {
+    old @source is :review(list)
+      and list.cells.get(list.fetched) == cell
+      and review.deepening_at((old @snapshot).value, list.survey.value, cell) == deepening
   }
 
   match edit @source {

@@ -252,3 +252,22 @@ pub fn State.discard(edit self, name: Name) -> Int {
   @pending.remove(name)
   @revision
 }
+
+// **Poorer surveys.** After a commit, a shallow point that a better survey found still counts, and
+// so its cell is no deeper than that.
+pub proof fn poorer_commit_removes_nothing(
+  before: State,
+  after: State,
+  name: Name,
+  point: Finding,
+  cell: Cell,
+  now: Verdict,
+) {
+  require after.is_commit_of(before, name), after.agrees_with(now, cell)
+  require before.counts(point, cell)
+  require before.pending.row(name) is some(entry)
+    and entry.survey.header.quality.rank < point.survey.quality.rank
+
+  claim after.counts(point, cell)
+  claim now.least() is some(least) and least.sounding.depth <= point.sounding.depth
+}
