@@ -1,5 +1,7 @@
 // Finds the cells that a corridor touches, in order along its route. The arithmetic is exact, on
 // whole centimeters, so no cell is missed by rounding.
+part proofs/corridor
+
 import ./grid { Block, Cell, Meters, Point, cell_size_cm }
 
 pub type HalfWidth = Meters where 0 <= it <= 10_000
@@ -37,6 +39,33 @@ fn Corridor.leg(self, index: Int) -> Leg {
   Leg { start, end, run, length: Int(run.dot(run)).isqrt(), half_width: @half_width.units }
 }
 
+// ## What it means to touch, in centimeters
+
+// A point of a leg, by how much of the way along it is. It needn't lie on a whole centimeter.
+spec data Fraction { part: Int, whole: Int }
+
+spec fn Fraction.is_on_leg(self) -> Bool { 0 <= @part <= @whole and @whole > 0 }
+
+// A leg's ends and a rectangle's edges, measured either to the east or to the north.
+spec data Axis { start: Int, end: Int, low: Int, high: Int }
+
+spec fn Axis.run(self) -> Int { @end - @start }
+
+// Where that point is, times `at.whole`.
+spec fn Axis.position(self, at: Fraction) -> Int { at.whole * @start + at.part * @run() }
+
+// How far that point is outside the edges, times `at.whole`.
+spec fn Axis.gap(self, at: Fraction) -> Int {
+  max(0, max(at.whole * @low - @position(at), @position(at) - at.whole * @high))
+}
+
+spec fn square(n: Int) -> Int { n * n }
+
+// Whether that point is within `distance` of the rectangle.
+spec fn is_near(x: Axis, y: Axis, distance: Int, at: Fraction) -> Bool {
+  at.is_on_leg() and square(x.gap(at)) + square(y.gap(at)) <= square(at.whole * distance)
+}
+
 // ## Geometry, in centimeters
 
 data Vector { x: Int, y: Int }
@@ -71,18 +100,55 @@ fn Rectangle.corners(self) -> [Vector; 4] {
 }
 
 fn Rectangle.is_within(self, distance: Int, point: Vector) -> Bool {
+  spec gap_x = max(0, max(@west - point.x, point.x - @east))
+  spec gap_y = max(0, max(@south - point.y, point.y - @north))
+  claim result == (square(gap_x) + square(gap_y) <= square(distance))
+
   nearest = Vector { x: point.x.clamp(@west, @east), y: point.y.clamp(@south, @north) }
   gap = point.minus(nearest)
   gap.dot(gap) <= distance * distance
 }
 
 // `length` is rounded down, so it's only for measuring progress, and not for deciding on a cell.
-data Leg { start: Vector, end: Vector, run: Vector, length: Int, half_width: Int }
+type Leg { start: Vector, end: Vector, run: Vector, length: Int, half_width: Int }
+  claim @run.x == @end.x - @start.x and @run.y == @end.y - @start.y
+  claim (@length > 0) == (@start != @end) and @half_width >= 0
+
+spec fn Leg.x_axis(self, area: Rectangle) -> Axis {
+  Axis { start: @start.x, end: @end.x, low: area.west, high: area.east }
+}
+
+spec fn Leg.y_axis(self, area: Rectangle) -> Axis {
+  Axis { start: @start.y, end: @end.y, low: area.south, high: area.north }
+}
 
 // A line and a rectangle either cross, or are nearest at an end of one or a corner of the other.
 fn Leg.touches(self, area: Rectangle) -> Bool {
+  spec x = @x_axis(area)
+  spec y = @y_axis(area)
+  proved require area.west <= area.east and area.south <= area.north
+
+  // It's true if any point of the leg at all is within the half width.
+  claim every at: Fraction {
+    if is_near(x, y, @half_width, at) { result }
+  }
+
+  prove every at: Fraction {
+    if is_near(x, y, @half_width, at) { passes_a_test(x, y, @half_width) }
+  } by {
+    near_point_passes(x, y, @half_width, at)
+  }
+
   if area.is_within(@half_width, @start) or area.is_within(@half_width, @end) { return true }
-  @length > 0 and (area.corners().any(corner => @passes_near(corner)) or @crosses(area))
+  prove not is_near(x, y, @half_width, Fraction { part: 0, whole: 1 })
+  prove not is_near(x, y, @half_width, Fraction { part: 1, whole: 1 })
+  @length > 0 and (@passes_near_corner(area) or @crosses(area))
+}
+
+fn Leg.passes_near_corner(self, area: Rectangle) -> Bool {
+  claim result == has_corner_abeam(@x_axis(area), @y_axis(area), @half_width)
+
+  area.corners().any(corner => @passes_near(corner))
 }
 
 // Whether the point is abeam of the leg, and inside the corridor.
@@ -95,6 +161,8 @@ fn Leg.passes_near(self, point: Vector) -> Bool {
 }
 
 fn Leg.crosses(self, area: Rectangle) -> Bool {
+  claim result == crosses(@x_axis(area), @y_axis(area))
+
   corners = area.corners()
   min(@start.x, @end.x) <= area.east
     and max(@start.x, @end.x) >= area.west

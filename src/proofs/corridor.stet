@@ -1,0 +1,307 @@
+// Why `Leg.touches` misses nothing. Take any point of the leg that's near enough to the rectangle.
+// If it's off a side, slide it along the leg, in the direction that takes it no farther away, until
+// it's at an end of the leg, off a corner or inside. `Leg.touches` has a test for each of those.
+part of corridor
+
+// The tests of `Leg.touches`, in a form that treats both axes alike.
+spec fn passes_a_test(x: Axis, y: Axis, distance: Int) -> Bool {
+  is_near(x, y, distance, Fraction { part: 0, whole: 1 })
+    or is_near(x, y, distance, Fraction { part: 1, whole: 1 })
+    or ((x.run() != 0 or y.run() != 0) and (has_corner_abeam(x, y, distance) or crosses(x, y)))
+}
+
+spec fn has_corner_abeam(x: Axis, y: Axis, distance: Int) -> Bool {
+  is_abeam(x, y, distance, x.low, y.low)
+    or is_abeam(x, y, distance, x.high, y.low)
+    or is_abeam(x, y, distance, x.low, y.high)
+    or is_abeam(x, y, distance, x.high, y.high)
+}
+
+spec fn is_abeam(x: Axis, y: Axis, distance: Int, east: Int, north: Int) -> Bool {
+  length_squared = square(x.run()) + square(y.run())
+  0 <= x.run() * (east - x.start) + y.run() * (north - y.start) <= length_squared
+    and square(side(x, y, east, north)) <= length_squared * distance * distance
+}
+
+// This is positive on the leg's left, and negative on its right.
+spec fn side(x: Axis, y: Axis, east: Int, north: Int) -> Int {
+  x.run() * (north - y.start) - y.run() * (east - x.start)
+}
+
+spec fn crosses(x: Axis, y: Axis) -> Bool {
+  x.overlaps()
+    and y.overlaps()
+    and (side(x, y, x.low, y.low) <= 0
+      or side(x, y, x.high, y.low) <= 0
+      or side(x, y, x.low, y.high) <= 0
+      or side(x, y, x.high, y.high) <= 0)
+    and (side(x, y, x.low, y.low) >= 0
+      or side(x, y, x.high, y.low) >= 0
+      or side(x, y, x.low, y.high) >= 0
+      or side(x, y, x.high, y.high) >= 0)
+}
+
+spec fn Axis.overlaps(self) -> Bool { min(@start, @end) <= @high and max(@start, @end) >= @low }
+
+spec fn Axis.is_between_edges(self, at: Fraction) -> Bool {
+  at.whole * @low < @position(at) < at.whole * @high
+}
+
+// Whether steps of one part land exactly on each edge that they pass.
+spec fn Axis.suits(self, whole: Int) -> Bool { @run() == 0 or whole % @run() == 0 }
+
+proof fn near_point_passes(x: Axis, y: Axis, distance: Int, at: Fraction) {
+  require x.low <= x.high, y.low <= y.high, is_near(x, y, distance, at)
+
+  claim passes_a_test(x, y, distance)
+
+  x_size = max(x.run().abs(), 1)
+  y_size = max(y.run().abs(), 1)
+  factor = x_size * y_size
+  fine = Fraction { part: at.part * factor, whole: at.whole * factor }
+  stays_near_in_finer_parts(x, y, distance, at, factor)
+  suits_multiple(x, at.whole * y_size, fine.whole)
+  suits_multiple(y, at.whole * x_size, fine.whole)
+  if x.is_between_edges(fine) {
+    slide(x, y, distance, fine, y.step_toward_edge(fine))
+  } else if y.is_between_edges(fine) {
+    slide(y, x, distance, fine, x.step_toward_edge(fine))
+    axes_can_be_swapped(y, x, distance)
+  } else {
+    point_off_corner_passes(x, y, distance, fine)
+  }
+}
+
+proof fn axes_can_be_swapped(x: Axis, y: Axis, distance: Int) {
+  claim passes_a_test(x, y, distance) == passes_a_test(y, x, distance)
+}
+
+proof fn suits_multiple(axis: Axis, count: Int, whole: Int) {
+  require whole == count * max(axis.run().abs(), 1)
+
+  claim axis.suits(whole)
+}
+
+proof fn stays_near_in_finer_parts(x: Axis, y: Axis, distance: Int, at: Fraction, factor: Int) {
+  require factor > 0, is_near(x, y, distance, at)
+
+  claim is_near(x, y, distance, Fraction { part: at.part * factor, whole: at.whole * factor })
+
+  gap_scales(x, at, factor)
+  gap_scales(y, at, factor)
+  mul_monotonic(square(x.gap(at)) + square(y.gap(at)), square(at.whole * distance), square(factor))
+}
+
+proof fn gap_scales(axis: Axis, at: Fraction, factor: Int) {
+  require factor > 0
+
+  claim axis.gap(Fraction { part: at.part * factor, whole: at.whole * factor })
+    == axis.gap(at) * factor
+}
+
+// ## Sliding
+
+spec fn Axis.step_toward_edge(self, at: Fraction) -> Int {
+  if (@position(at) < at.whole * @low) == (@run() >= 0) { 1 } else { -1 }
+}
+
+proof fn slide(x: Axis, y: Axis, distance: Int, at: Fraction, step: Int) {
+  require x.low <= x.high, y.low <= y.high, x.suits(at.whole), y.suits(at.whole)
+  require is_near(x, y, distance, at), x.gap(at) == 0
+  require step == 1 or step == -1, y.gap(at) == 0 or step == y.step_toward_edge(at)
+  decreases if step == 1 { at.whole - at.part } else { at.part }
+
+  claim passes_a_test(x, y, distance)
+
+  next = Fraction { part: at.part + step, whole: at.whole }
+  if y.gap(at) == 0 {
+    point_inside_passes(x, y, distance, at)
+  } else if not x.is_between_edges(at) {
+    point_off_corner_passes(x, y, distance, at)
+  } else if at.part == 0 and step == -1 {
+    point_at_end_passes(x, y, distance, at, 0)
+  } else if at.part == at.whole and step == 1 {
+    point_at_end_passes(x, y, distance, at, 1)
+  } else {
+    step_jumps_no_edge(x, at, step, x.low)
+    step_jumps_no_edge(x, at, step, x.high)
+    step_jumps_no_edge(y, at, step, y.low)
+    step_jumps_no_edge(y, at, step, y.high)
+    mul_monotonic(y.low, y.high, at.whole)
+    prove x.gap(next) == 0, y.gap(next) <= y.gap(at)
+    square_grows(y.gap(next), y.gap(at))
+    slide(x, y, distance, next, step)
+  }
+}
+
+proof fn step_jumps_no_edge(axis: Axis, at: Fraction, step: Int, edge: Int) {
+  require axis.suits(at.whole), step == 1 or step == -1
+
+  spec here = axis.position(at) - at.whole * edge
+  spec there = axis.position(Fraction { part: at.part + step, whole: at.whole }) - at.whole * edge
+  claim there == here + if step == 1 { axis.run() } else { -axis.run() }
+  claim not (here < 0 < there or there < 0 < here)
+
+  if axis.run() != 0 {
+    steps = at.whole / axis.run() * (axis.start - edge) + at.part
+    multiply_both_sides(at.whole, at.whole / axis.run() * axis.run(), axis.start - edge)
+    prove here == steps * axis.run(), there == (steps + step) * axis.run()
+    scaling_keeps_order(steps, 0, axis.run().abs())
+    scaling_keeps_order(steps + step, 0, axis.run().abs())
+  }
+}
+
+// ## Where the slide stops
+
+proof fn point_at_end_passes(x: Axis, y: Axis, distance: Int, at: Fraction, end: Int) {
+  require is_near(x, y, distance, at), end == 0 or end == 1, at.part == end * at.whole
+
+  claim is_near(x, y, distance, Fraction { part: end, whole: 1 })
+
+  whole_leg = Fraction { part: end, whole: 1 }
+  gap_scales(x, whole_leg, at.whole)
+  gap_scales(y, whole_leg, at.whole)
+  cancel_square(square(x.gap(whole_leg)) + square(y.gap(whole_leg)), square(distance), at.whole)
+}
+
+proof fn point_inside_passes(x: Axis, y: Axis, distance: Int, at: Fraction) {
+  require is_near(x, y, distance, at), x.gap(at) == 0, y.gap(at) == 0
+
+  claim passes_a_test(x, y, distance)
+
+  point_inside_overlaps(x, at)
+  point_inside_overlaps(y, at)
+  corner_is_on_side(x, y, at, 1)
+  corner_is_on_side(x, y, at, -1)
+}
+
+proof fn point_inside_overlaps(axis: Axis, at: Fraction) {
+  require at.is_on_leg(), axis.gap(at) == 0
+
+  claim axis.overlaps()
+
+  mul_nonnegative(at.part, axis.run().abs())
+  mul_monotonic(at.part, at.whole, axis.run().abs())
+  scaling_keeps_order(min(axis.start, axis.end), axis.high, at.whole)
+  scaling_keeps_order(max(axis.start, axis.end), axis.low, at.whole)
+}
+
+// The edge that's farthest in the direction of `sign`.
+spec fn Axis.edge(self, sign: Int) -> Int {
+  if sign >= 0 { @high } else { @low }
+}
+
+proof fn corner_is_on_side(x: Axis, y: Axis, at: Fraction, sign: Int) {
+  require at.is_on_leg(), x.gap(at) == 0, y.gap(at) == 0, sign == 1 or sign == -1
+
+  spec east = x.edge(-sign * y.run())
+  spec north = y.edge(sign * x.run())
+  claim sign * side(x, y, east, north) >= 0
+
+  to_east = at.whole * east - x.position(at)
+  to_north = at.whole * north - y.position(at)
+  prove sign * x.run() * to_north >= 0, -sign * y.run() * to_east >= 0
+  prove at.whole * side(x, y, east, north) == x.run() * to_north - y.run() * to_east
+  scaling_keeps_order(sign * side(x, y, east, north), 0, at.whole)
+}
+
+proof fn point_off_corner_passes(x: Axis, y: Axis, distance: Int, at: Fraction) {
+  require x.low <= x.high, y.low <= y.high, is_near(x, y, distance, at)
+  require not x.is_between_edges(at), not y.is_between_edges(at)
+
+  claim passes_a_test(x, y, distance)
+
+  east = x.nearest_edge(at)
+  north = y.nearest_edge(at)
+  gap_is_to_nearest_edge(x, at)
+  gap_is_to_nearest_edge(y, at)
+  corner_near_point(x, y, distance, at, east, north)
+  gaps_at_ends_are_least(x, east)
+  gaps_at_ends_are_least(y, north)
+}
+
+spec fn Axis.nearest_edge(self, at: Fraction) -> Int {
+  if @position(at) <= at.whole * @low { @low } else { @high }
+}
+
+proof fn gap_is_to_nearest_edge(axis: Axis, at: Fraction) {
+  require axis.low <= axis.high, at.whole > 0, not axis.is_between_edges(at)
+
+  claim square(axis.gap(at)) == square(at.whole * axis.nearest_edge(at) - axis.position(at))
+
+  mul_monotonic(axis.low, axis.high, at.whole)
+}
+
+proof fn gaps_at_ends_are_least(axis: Axis, place: Int) {
+  require axis.low <= place <= axis.high
+
+  claim square(axis.gap(Fraction { part: 0, whole: 1 })) <= square(place - axis.start)
+  claim square(axis.gap(Fraction { part: 1, whole: 1 })) <= square(place - axis.end)
+
+  square_grows(axis.gap(Fraction { part: 0, whole: 1 }), place - axis.start)
+  square_grows(axis.gap(Fraction { part: 1, whole: 1 }), place - axis.end)
+}
+
+// A corner that's near some point of the leg is as near to one of its ends, or else is abeam.
+proof fn corner_near_point(x: Axis, y: Axis, distance: Int, at: Fraction, east: Int, north: Int) {
+  require at.is_on_leg()
+  require square(at.whole * east - x.position(at)) + square(at.whole * north - y.position(at))
+    <= square(at.whole * distance)
+
+  claim square(east - x.start) + square(north - y.start) <= square(distance)
+    or square(east - x.end) + square(north - y.end) <= square(distance)
+    or ((x.run() != 0 or y.run() != 0) and is_abeam(x, y, distance, east, north))
+
+  rest = Fraction { part: at.whole - at.part, whole: at.whole }
+  if x.run() * (east - x.start) + y.run() * (north - y.start) <= 0 {
+    start_is_nearest(x.run(), y.run(), east - x.start, north - y.start, distance, at)
+  } else if x.run() * (east - x.end) + y.run() * (north - y.end) >= 0 {
+    start_is_nearest(-x.run(), -y.run(), east - x.end, north - y.end, distance, rest)
+  } else {
+    abeam_is_nearest(x.run(), y.run(), east - x.start, north - y.start, distance, at)
+  }
+}
+
+// ## Algebra, for a point (x, y) and a leg from the origin to (a, b)
+
+spec fn is_point_near(a: Int, b: Int, x: Int, y: Int, distance: Int, at: Fraction) -> Bool {
+  square(at.whole * x - at.part * a) + square(at.whole * y - at.part * b)
+    <= square(at.whole * distance)
+}
+
+proof fn start_is_nearest(a: Int, b: Int, x: Int, y: Int, distance: Int, at: Fraction) {
+  require at.is_on_leg(), is_point_near(a, b, x, y, distance, at), a * x + b * y <= 0
+
+  claim square(x) + square(y) <= square(distance)
+
+  mul_nonnegative(at.part, at.whole)
+  mul_monotonic(a * x + b * y, 0, at.part * at.whole)
+  prove square(at.part * a) >= 0, square(at.part * b) >= 0
+  cancel_square(square(x) + square(y), square(distance), at.whole)
+}
+
+proof fn abeam_is_nearest(a: Int, b: Int, x: Int, y: Int, distance: Int, at: Fraction) {
+  require at.is_on_leg(), is_point_near(a, b, x, y, distance, at)
+
+  claim square(a * y - b * x) <= (square(a) + square(b)) * distance * distance
+
+  gap_x = at.whole * x - at.part * a
+  gap_y = at.whole * y - at.part * b
+  mul_monotonic(square(gap_x) + square(gap_y), square(at.whole * distance), square(a) + square(b))
+  prove square(at.whole * (a * y - b * x)) + square(a * gap_x + b * gap_y)
+    == (square(gap_x) + square(gap_y)) * (square(a) + square(b))
+  prove square(a * gap_x + b * gap_y) >= 0
+  cancel_square(square(a * y - b * x), (square(a) + square(b)) * distance * distance, at.whole)
+}
+
+proof fn square_grows(a: Int, b: Int) {
+  require a.abs() <= b.abs()
+
+  claim square(a) <= square(b)
+}
+
+proof fn cancel_square(a: Int, b: Int, factor: Int) {
+  require factor > 0, square(factor) * a <= square(factor) * b
+
+  claim a <= b
+}
