@@ -66,6 +66,33 @@ spec fn is_near(x: Axis, y: Axis, distance: Int, at: Fraction) -> Bool {
   at.is_on_leg() and square(x.gap(at)) + square(y.gap(at)) <= square(at.whole * distance)
 }
 
+spec fn axis_of(start: Int, end: Int, cell_index: Int) -> Axis {
+  Axis { start, end, low: cell_index * cell_size_cm, high: (cell_index + 1) * cell_size_cm }
+}
+
+// Whether any point of a line is within `distance` of the cell, including its edges.
+spec fn reaches(start: Vector, end: Vector, distance: Int, cell: Cell) -> Bool {
+  any at: Fraction {
+    is_near(axis_of(start.x, end.x, cell.column), axis_of(start.y, end.y, cell.row), distance, at)
+  }
+}
+
+// Whether the leg with that index, or a later one, reaches the cell.
+spec fn Corridor.touches_from(self, first: Int, cell: Cell) -> Bool {
+  any index in max(first, 0)..@waypoints.size - 1 {
+    start = @waypoints[index]
+    end = @waypoints[index + 1]
+    reaches(
+      Vector { x: start.east.units, y: start.north.units },
+      Vector { x: end.east.units, y: end.north.units },
+      @half_width.units,
+      cell,
+    )
+  }
+}
+
+pub spec fn Corridor.touches(self, cell: Cell) -> Bool { @touches_from(0, cell) }
+
 // ## Geometry, in centimeters
 
 data Vector { x: Int, y: Int }
@@ -113,6 +140,8 @@ fn Rectangle.is_within(self, distance: Int, point: Vector) -> Bool {
 type Leg { start: Vector, end: Vector, run: Vector, length: Int, half_width: Int }
   claim @run.x == @end.x - @start.x and @run.y == @end.y - @start.y
   claim (@length > 0) == (@start != @end) and @half_width >= 0
+
+spec fn Leg.reaches(self, cell: Cell) -> Bool { reaches(@start, @end, @half_width, cell) }
 
 spec fn Leg.x_axis(self, area: Rectangle) -> Axis {
   Axis { start: @start.x, end: @end.x, low: area.west, high: area.east }
@@ -172,8 +201,23 @@ fn Leg.crosses(self, area: Rectangle) -> Bool {
     and corners.any(corner => @run.cross(corner.minus(@start)) >= 0)
 }
 
-// A block that has every cell that the leg touches.
+fn Leg.touches_block(self, block: Block) -> Bool {
+  claim every cell: Cell {
+    if block.has(cell) and @reaches(cell) { result }
+  }
+
+  area = rectangle_of(block)
+  proof block_is_as_near_as_its_cells(self, block, area)
+  @touches(area)
+}
+
 fn Leg.bounds(self) -> Block {
+  // It has every cell that the leg touches.
+  claim every cell: Cell {
+    if @reaches(cell) { result.has(cell) }
+  }
+
+  proof reached_cells_overlap(self)
   margin = @half_width + 1  // A cell also counts if only its east or north edge is touched.
   Block {
     first: Cell {
@@ -221,7 +265,20 @@ pub type Scan {
   candidates: Heap<Candidate> = Heap(),
 }
 
+// Whether the scan still has to give this cell.
+pub spec fn Scan.owes(self, cell: Cell) -> Bool {
+  (@leg.reaches(cell) and @has_candidate(cell)) or @corridor.touches_from(@leg_index + 1, cell)
+}
+
+spec fn Scan.has_candidate(self, cell: Cell) -> Bool {
+  any candidate in @candidates.items() { candidate.block.has(cell) }
+}
+
 pub fn Scan.new(take corridor: Corridor) -> Scan {
+  claim every cell: Cell {
+    if (old corridor).touches(cell) { result.owes(cell) }
+  }
+
   leg = corridor.leg(0)
   var scan = Scan { corridor, leg }
   scan.consider(leg.bounds())
@@ -229,13 +286,23 @@ pub fn Scan.new(take corridor: Corridor) -> Scan {
 }
 
 fn Scan.consider(edit self, block: Block) {
-  if @leg.touches(rectangle_of(block)) {
+  claim every cell: Cell {
+    if (old self).has_candidate(cell) or (block.has(cell) and @leg.reaches(cell)) {
+      @has_candidate(cell)
+    }
+  }
+
+  if @leg.touches_block(block) {
     @candidates.push(Candidate { progress: @leg.progress_to(block), block }, comes_first)
   }
 }
 
 // Returns false if there are no more legs.
 fn Scan.begin_next_leg(edit self) -> Bool {
+  claim every cell: Cell {
+    if (old @corridor).touches_from(old @leg_index + 1, cell) { result and @owes(cell) }
+  }
+
   if @leg_index + 1 == @corridor.leg_count() { return false }
   @earlier_legs_cm += @leg.length
   @leg_index += 1
@@ -252,7 +319,18 @@ fn Scan.along_m(self, progress: i128) -> Int {
 
 pub Scan is Iterator {
   fn next(edit self) -> Passing? {
+    // **Corridors.** A cell is owed until it has been given, and the scan doesn't end before that.
+    claim every cell: Cell {
+      if (old self).owes(cell) {
+        result is some(passing) and (passing.cell == cell or @owes(cell))
+      }
+    }
+
     loop {
+      invariant every cell: Cell {
+        if (old self).owes(cell) { @owes(cell) }
+      }
+
       earliest = @candidates.pop(comes_first) else {
         if @begin_next_leg() { continue }
         return none

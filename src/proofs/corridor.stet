@@ -99,6 +99,77 @@ proof fn gap_scales(axis: Axis, at: Fraction, factor: Int) {
     == axis.gap(at) * factor
 }
 
+// ## Blocks of cells
+
+spec fn Leg.column_axis(self, cell: Cell) -> Axis { axis_of(@start.x, @end.x, cell.column) }
+
+spec fn Leg.row_axis(self, cell: Cell) -> Axis { axis_of(@start.y, @end.y, cell.row) }
+
+proof fn block_is_as_near_as_its_cells(leg: Leg, block: Block, area: Rectangle) {
+  require area.west == block.first.column * cell_size_cm
+  require area.south == block.first.row * cell_size_cm
+  require area.east == (block.last.column + 1) * cell_size_cm
+  require area.north == (block.last.row + 1) * cell_size_cm
+
+  claim every cell: Cell, at: Fraction {
+    if block.has(cell) and is_near(leg.column_axis(cell), leg.row_axis(cell), leg.half_width, at) {
+      is_near(leg.x_axis(area), leg.y_axis(area), leg.half_width, at)
+    }
+  } by {
+    wider_is_nearer(leg.column_axis(cell), leg.x_axis(area), at)
+    wider_is_nearer(leg.row_axis(cell), leg.y_axis(area), at)
+  }
+}
+
+proof fn wider_is_nearer(narrow: Axis, wide: Axis, at: Fraction) {
+  require at.whole > 0, wide.start == narrow.start, wide.end == narrow.end
+  require wide.low <= narrow.low, wide.high >= narrow.high
+
+  claim square(wide.gap(at)) <= square(narrow.gap(at))
+
+  mul_monotonic(wide.low, narrow.low, at.whole)
+  mul_monotonic(narrow.high, wide.high, at.whole)
+  square_grows(wide.gap(at), narrow.gap(at))
+}
+
+spec fn Axis.overlaps_within(self, distance: Int) -> Bool {
+  min(@start, @end) <= @high + distance and max(@start, @end) >= @low - distance
+}
+
+proof fn reached_cells_overlap(leg: Leg) {
+  claim every cell: Cell {
+    if leg.reaches(cell) {
+      leg.column_axis(cell).overlaps_within(leg.half_width)
+        and leg.row_axis(cell).overlaps_within(leg.half_width)
+    }
+  } by {
+    near_overlaps(leg.column_axis(cell), leg.row_axis(cell), leg.half_width)
+  }
+}
+
+proof fn near_overlaps(x: Axis, y: Axis, distance: Int) {
+  require distance >= 0
+
+  claim every at: Fraction {
+    if is_near(x, y, distance, at) { x.overlaps_within(distance) and y.overlaps_within(distance) }
+  } by {
+    prove square(x.gap(at)) >= 0, square(y.gap(at)) >= 0
+    small_gap_overlaps(x, distance, at)
+    small_gap_overlaps(y, distance, at)
+  }
+}
+
+proof fn small_gap_overlaps(axis: Axis, distance: Int, at: Fraction) {
+  require at.is_on_leg(), distance >= 0, square(axis.gap(at)) <= square(at.whole * distance)
+
+  claim axis.overlaps_within(distance)
+
+  mul_nonnegative(at.whole, distance)
+  product_grows(at.whole * distance + 1, at.whole * distance + 1, axis.gap(at), axis.gap(at))
+  prove axis.gap(at) <= at.whole * distance
+  point_inside_overlaps(Axis { ..axis, low: axis.low - distance, high: axis.high + distance }, at)
+}
+
 // ## Sliding
 
 spec fn Axis.step_toward_edge(self, at: Fraction) -> Int {
