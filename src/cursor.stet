@@ -13,7 +13,14 @@ type Source = route(Scan) | review(Review)
 
 data Review { survey: Frozen<Survey>, cells: List<Cell>, fetched: Size = 0 }
 
+// Whether it's a route's cursor, and still has to give a row for this cell.
+spec fn Cursor.owes(self, cell: Cell) -> Bool { @source is :route(scan) and scan.owes(cell) }
+
 pub fn Cursor.along(take snapshot: Frozen<State>, take corridor: Corridor) -> Cursor {
+  claim every cell: Cell {
+    if (old corridor).touches(cell) { result.owes(cell) }
+  }
+
   Cursor { snapshot, source: :route(Scan(corridor)) }
 }
 
@@ -33,6 +40,18 @@ pub fn Cursor.next_row(edit self) -> Text? {
   claim before rows.passing_row(passing, verdict) {
     (old @snapshot).agrees_with(verdict, passing.cell)
   }
+
+  // A route's cursor doesn't end until it has given a row for each cell that the corridor touches.
+  claim every cell: Cell {
+    if (old self).owes(cell) {
+      result is some(row)
+        and (@owes(cell) or any rows.passing_row(passing, _) returned written {
+          passing.cell == cell and written == row
+        })
+    }
+  }
+
+  claim identical(@snapshot, old @snapshot)
 
   // A review's row gives what it found of the cell that it names, which is the next on its list.
   claim before rows.deeper_row(cell, deepening) {

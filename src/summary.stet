@@ -1,5 +1,6 @@
 // Finds the shallowest known point in a whole corridor.
 import ./corridor { Corridor, Passing, Scan }
+import ./grid { Cell }
 import ./rejection { Rejection }
 import ./state { State }
 import ./supersession { Finding, Verdict }
@@ -12,11 +13,39 @@ pub data Shallowest { passing: Passing, finding: Finding }
 pub data Summary { shallowest: Shallowest? = none, surveyed: Size = 0, unknown: Size = 0 }
 
 pub fn summarize(state: State, corridor: Corridor) -> Summary {
+  claim fails == (corridor.most_cells() > max_cells)
+
+  // **Corridors.** It allows for every cell that the corridor touches.
+  claim if succeeds {
+    every cell: Cell {
+      if corridor.touches(cell) { result.allows_for(state, cell) }
+    }
+  }
+
+  // The shallowest point is a sounding that counts, in the cell that's given with it.
+  claim if succeeds and result.shallowest is some(it) { state.counts(it.finding, it.passing.cell) }
+
   if corridor.most_cells() > max_cells { fail Rejection.too_large }
   var summary = Summary {}
-  for passing in Scan(corridor) { summary.add(passing, state.verdict(passing.cell)) }
+  for passing in Scan(corridor) {
+    invariant every cell: Cell {
+      if corridor.touches(cell) { _rest.owes(cell) or summary.allows_for(state, cell) }
+    }
+
+    invariant if summary.shallowest is some(it) { state.counts(it.finding, it.passing.cell) }
+
+    summary.add(passing, state.verdict(passing.cell))
+  }
 
   summary
+}
+
+// Nothing that counts in the cell is shallower than the summary says, and unless the cell has been
+// surveyed, the summary says that there's unknown water.
+spec fn Summary.allows_for(self, state: State, cell: Cell) -> Bool {
+  (state.is_surveyed(cell) or @unknown > 0) and every finding: Finding {
+    if state.counts(finding, cell) { @is_as_shallow_as(finding) }
+  }
 }
 
 fn Summary.add(edit self, passing: Passing, verdict: Verdict) {
@@ -27,6 +56,9 @@ fn Summary.add(edit self, passing: Passing, verdict: Verdict) {
   // The summary never gets deeper, and is never deeper than a sounding in this cell.
   claim if old @shallowest is some(before) { @is_as_shallow_as(before.finding) }
   claim if verdict.least() is some(least) { @is_as_shallow_as(least) }
+
+  claim @shallowest == old @shallowest
+    or (@shallowest is some(it) and it.passing == passing and verdict.least() == it.finding)
 
   match verdict {
     :surveyed(_) => @surveyed += 1
