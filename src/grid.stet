@@ -32,6 +32,15 @@ pub data Block { first: Cell, last: Cell }
 
 // Returns none unless these are the southwest and northeast corners of one or more whole cells.
 pub fn Block.between(southwest: Point, northeast: Point) -> Block? {
+  // **Unknown water.** It has the water between those corners, and no other.
+  claim if result is some(block) {
+    every point: Point {
+      block.has(point.cell())
+        == (southwest.east <= point.east < northeast.east
+          and southwest.north <= point.north < northeast.north)
+    }
+  }
+
   if not southwest.is_cell_corner() or not northeast.is_cell_corner() { return none }
   first = southwest.cell()
   beyond = northeast.cell()

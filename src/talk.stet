@@ -8,6 +8,7 @@ import server/auth_throttle
 import server/config
 import server/listener { Connection }
 import server/rules
+import server/saved_state
 import ./corridor { Corridor }
 import ./cursor { Cursor }
 import ./grid { Cell }
@@ -60,6 +61,11 @@ fn Session.respond(
   request: Request,
   tokens: config.Tokens,
 ) {
+  // Nothing is saved or reviewed for a client that hasn't signed in.
+  claim before save(_) { old @user is not none }
+  claim before Session.open_review(_, _, _) { old @user is not none }
+  claim never uses saved_state.Database.change except [save]
+
   if @user is none and not request.is_public() { fail Rejection.sign_in }
   match request {
     :auth(token) => {
