@@ -194,6 +194,14 @@ test "a survey that can't be saved isn't listed" {
   })
 }
 
+test "a survey whose sync fails isn't confirmed, and isn't said to be unsaved" {
+  with_server(() => {
+    load("ann", "bar 2020-05-01 B 0", ["SOUND 1 1 5"])
+    set_disk_fault(:error)
+    expect send("ann", "SUBMIT") == "ERR unsure"
+  })
+}
+
 // ## Committing
 
 test "a survey counts only once it's committed" {
@@ -458,6 +466,20 @@ test "when overlapping surveys are committed at once, the second needs another r
 
     replies = simulate(only: [], () => tasks.map(names, name => send(name, "COMMIT {name} 2")))
     expect replies.sorted() == ["ERR stale", "OK revision=3"]
+  })
+}
+
+test "a review that races with a commit either lists its shallow point, or is out of date" {
+  with_server(() => {
+    _ = submit("ann", "wreck 2019-05-01 D 0", ["SOUND 2 2 3"])
+    _ = submit("bo", "new 2020-05-01 A1 0", ["COVER 0 0 10 10", "SOUND 1 1 9"])
+    requests = [("ann", "COMMIT wreck 1"), ("bo", "REVIEW new")]
+    replies = simulate(only: [], () => tasks.map(requests, ((client, line)) => send(client, line)))
+    expect replies[0] == "OK revision=3"
+    expect (replies[1][..], send("bo", "COMMIT new {revision_in(replies[1])}")[..]) is (
+      "OK revision=2 deeper=0",
+      "ERR stale",
+    ) | ("OK revision=3 deeper=1", "OK revision=4")
   })
 }
 

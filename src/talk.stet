@@ -128,6 +128,10 @@ fn Session.log(self, action: Literal, name: Name, revision: Int) {
 }
 
 fn Session.open_review(edit self, edit connection: Connection, name: Name) {
+  // The revision that's sent has to be the one that was reviewed, though others may commit
+  // meanwhile.
+  claim saved_state.Database.state.calls.size <= 1
+
   snapshot = database.state()
   survey = snapshot.pending_entry(name).survey
   connection.flush()
