@@ -1,7 +1,7 @@
 // These tests run the real main on a simulated network, disk and clock, which starts on 2027-03-01.
 import random
 import tasks
-import server/scenarios { close, power_loss, set_disk_fault, start, wait, write_bytes }
+import server/scenarios { checkpoint, close, power_loss, set_disk_fault, start, wait, write_bytes }
 import ./model
 import ./rejection { Rejection }
 
@@ -529,6 +529,9 @@ test "a corridor that's too large to summarize can still be fetched" {
   with_server(() => {
     expect send_all("bo", ["LEAST 200 0 5 9000000 5", "ROUTE 200 0 5 9000000 5", "FETCH 1"])
       == ["ERR too_large", "OK revision=0", "UNKNOWN 0 -210 0", "OK more"]
+
+    // This is just over the limit. test/largest.py has one that's just under it.
+    expect send("bo", "LEAST 10000 0 5 80000 5") == "ERR too_large"
   })
 }
 
@@ -538,6 +541,40 @@ test "a cursor doesn't see a survey that's committed while it's open" {
       == ["OK revision=0", "UNKNOWN 0 0 0", "OK more"]
     commit("bar 2020-05-01 B 0", ["COVER 0 0 20 10", "SOUND 1 1 7 12 2 5"])
     expect send_all("bo", ["FETCH 9"]) == ["UNKNOWN 10 10 0", "OK end"]
+  })
+}
+
+test "a refused request closes the cursor, whatever the reason" {
+  with_server(() => {
+    _ = submit("ann", "waiting 2020-05-01 B 0", ["SOUND 1 1 5"])
+    for reason in Rejection.all {
+      request = refused_in_load(reason) else continue
+      if reason is :command | :denied | :no_cursor { continue }
+      load(reason.name, "bar 2020-05-01 B 0", ["SOUND 1 1 5"])
+      expect send_all(reason.name, ["ROUTE 0 5 5", request, "FETCH 9"])
+        == ["OK revision=1", "ERR {reason.name}", "ERR no_cursor"]
+    }
+  })
+}
+
+test "every sounding of a long line is kept, and every leg and row of a long route is given" {
+  with_server(() => {
+    soundings = List.filled_by(300, i => "{10 * i + 5} 5 {400 - i}").join(" ")
+    commit("bar 2020-05-01 B 0", ["COVER 0 0 3000 10", "SOUND {soundings}"])
+
+    // Each leg has two cells.
+    waypoints = List.filled_by(300, i => "{10 * i + 5} 5").join(" ")
+    expected = List.filled_by(598, row => {
+      i = (row + 1) / 2
+      "DEPTH {10 * i} {10 * i} 0 {400 - i}.00 {10 * i + 5}.00 5.00 bar 2020-05-01 B"
+    })
+
+    expect send_all("bo", ["ROUTE 0 {waypoints}", "FETCH 10000"])
+      == [Text("OK revision=2")] + expected + [Text("OK end")]
+    expect send_all("bo", ["LEAST 0 {waypoints}"]) == [
+      "SHALLOWEST 2990 2990 0 101.00 2995.00 5.00 bar 2020-05-01 B",
+      "OK revision=2 surveyed=598 unknown=0",
+    ]
   })
 }
 
@@ -575,6 +612,32 @@ test "anyone may ask about depths, and everything else needs a sign-in" {
       "UNKNOWN 0 0 0",
       "OK end",
     ]
+  })
+}
+
+test "the log says who changed what" {
+  with_server(() => {
+    since = checkpoint()
+    commit("bar 2020-05-01 B 0", ["SOUND 1 1 5"])
+    _ = submit("ann", "bay 2020-05-01 B 0", ["SOUND 1 1 5"])
+    expect send("ann", "DISCARD bay") == "OK revision=4"
+    expect since.log_lines().filter(line => line.starts_with("revision")) == [
+      "revision 1: staff submitted bar",
+      "revision 2: staff committed bar",
+      "revision 3: staff submitted bay",
+      "revision 4: staff discarded bay",
+    ]
+  })
+}
+
+test "ten silent minutes close the connection, and end its load" {
+  with_server(() => {
+    load("ann", "bar 2020-05-01 B 0", ["SOUND 1 1 5"])
+    wait(590s)
+    expect send("ann", "SOUND 2 2 4") == "OK"
+    wait(610s)
+    expect write_bytes("ann", "SUBMIT\n", 1s).is_closed()
+    expect send("bo", "SURVEYS") == "OK revision=0"
   })
 }
 
@@ -657,8 +720,16 @@ fn Office.expect_chart(self) {
 
   requests = model.sea().map(((west, south)) => "CELL {west} {south}")
   lines = send_anonymously("pilot", requests.map(line => line[..]))
-  expect lines.filter(line => line.cut(' ').0 is "DEPTH" | "UNKNOWN")
-    == model.sea().map(cell => model.cell_row(@chart, cell))
+  expect lines
+    == model.sea().flat_map(cell => model.cell_rows(@chart, cell) + ["OK revision={@revision}"])
+}
+
+fn Office.expect_surveys(self) {
+  listed = send_all("bo", ["SURVEYS"]).map(line => Text(line.cut_text(" revision=").0))
+  expect listed
+    == @chart.map(it => "COMMITTED {it.listing()}").sorted()
+      + @waiting.map(it => "PENDING {it.survey.listing()}").sorted()
+      + [Text("OK")]
 }
 
 fn restart_after_power_loss() {
@@ -681,6 +752,7 @@ test "the server agrees with a plain list of soundings" (seed: u64) {
       }
 
       if rng.below(4) == 0 { restart_after_power_loss() }
+      office.expect_surveys()
       if rng.below(2) == 0 { office.discard(rng.below(office.waiting.size)) }
       for _ in 0..2 {
         office.commit(rng.below(office.waiting.size))
@@ -690,5 +762,6 @@ test "the server agrees with a plain list of soundings" (seed: u64) {
 
     restart_after_power_loss()
     office.expect_chart()
+    office.expect_surveys()
   })
 }

@@ -55,6 +55,8 @@ fn Survey.title(self) -> Text {
   "{@name} {earliest_first[@lateness]} {best_first[@poorness]}"
 }
 
+pub fn Survey.listing(self) -> Text { "{@title()} offset={meters(@offset_cm)}" }
+
 // The requests that load it.
 pub fn Survey.requests(self) -> List<Text> {
   ["BEGIN {@title()} {meters(@offset_cm)}"]
@@ -79,23 +81,27 @@ pub fn Survey.cell_counts(self) -> Text {
 
 data Least { cm: Int, text: Text }
 
-// Of equals, this gives the first that was sent of the survey whose name sorts first.
+// A survey's soundings in the cell, with the shallowest first, and equals as they were sent.
+fn Survey.depths(self, cell: Corner) -> List<Least> {
+  @soundings.filter(it => it.cell == cell).sorted_by(it => it.reading_cm).map(it => {
+    cm = it.reading_cm + @offset_cm
+    Least { cm, text: "{meters(cm)} {meters(it.east_cm)} {meters(it.north_cm)} {@title()}" }
+  })
+}
+
+fn by_name(chart: [Survey]) -> List<Survey> { chart.sorted_by(survey => survey.name[..]) }
+
+fn Survey.superseded_by(self, chart: [Survey], cell: Corner) -> Text? {
+  by_name(chart)
+    .first_where(other => {
+      other.surveys(cell) and other.lateness > @lateness and other.poorness <= @poorness
+    })?.name
+}
+
+// Of equals, this gives the survey whose name sorts first.
 fn least(chart: [Survey], cell: Corner) -> Least? {
-  var counted = List<Least>()
-  for survey in chart.sorted_by(survey => survey.name[..]) {
-    is_superseded = chart.any(other => {
-      other.surveys(cell) and other.lateness > survey.lateness and other.poorness <= survey.poorness
-    })
-
-    for it in survey.soundings {
-      if is_superseded or it.cell != cell { continue }
-      cm = it.reading_cm + survey.offset_cm
-      text = "{meters(cm)} {meters(it.east_cm)} {meters(it.north_cm)} {survey.title()}"
-      counted.push(Least { cm, text })
-    }
-  }
-
-  counted.sorted_by(it => it.cm).first()
+  counted = by_name(chart).filter(survey => survey.superseded_by(chart, cell) is none)
+  counted.flat_map(survey => survey.depths(cell)).sorted_by(it => it.cm).first()
 }
 
 // The rows for the cells that are deeper in one chart than in another.
@@ -114,9 +120,16 @@ fn verdict_row(chart: [Survey], cell: Corner, place: Str) -> Text {
   if least(chart, cell) is some(it) { "{kind} {place} {it.text}" } else { "{kind} {place}" }
 }
 
-// The first row of the reply to CELL.
-pub fn cell_row(chart: [Survey], cell: Corner) -> Text {
-  verdict_row(chart, cell, "{cell.0} {cell.1}")
+// The rows of the reply to CELL.
+pub fn cell_rows(chart: [Survey], cell: Corner) -> List<Text> {
+  [verdict_row(chart, cell, "{cell.0} {cell.1}")] + by_name(chart).filter_map(survey => {
+    depths = survey.depths(cell)
+    text = "{(try depths.first()).text} {if survey.covered.has(cell) { "covered" } else { "spot" }}"
+    match survey.superseded_by(chart, cell) {
+      some(name) => "SUPERSEDED {text} by={name}"
+      none => "COUNTS {text}"
+    }
+  })
 }
 
 // A corridor that winds through the whole sea, from the middle of one cell to the next.
