@@ -169,8 +169,6 @@ fn Leg.touches(self, area: Rectangle) -> Bool {
   }
 
   if area.is_within(@half_width, @start) or area.is_within(@half_width, @end) { return true }
-  prove not is_near(x, y, @half_width, Fraction { part: 0, whole: 1 })
-  prove not is_near(x, y, @half_width, Fraction { part: 1, whole: 1 })
   @length > 0 and (@passes_near_corner(area) or @crosses(area))
 }
 

@@ -32,8 +32,6 @@ pub fn summarize(state: State, corridor: Corridor) -> Summary {
       if corridor.touches(cell) { _rest.owes(cell) or summary.allows_for(state, cell) }
     }
 
-    invariant if summary.shallowest is some(it) { state.counts(it.finding, it.passing.cell) }
-
     summary.add(passing, state.verdict(passing.cell))
   }
 

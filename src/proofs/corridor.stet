@@ -55,31 +55,19 @@ proof fn near_point_passes(x: Axis, y: Axis, distance: Int, at: Fraction) {
 
   claim passes_a_test(x, y, distance)
 
+  // Cut the leg into parts so fine that it meets each edge at a whole number of them.
   x_size = max(x.run().abs(), 1)
   y_size = max(y.run().abs(), 1)
   factor = x_size * y_size
   fine = Fraction { part: at.part * factor, whole: at.whole * factor }
   stays_near_in_finer_parts(x, y, distance, at, factor)
-  suits_multiple(x, at.whole * y_size, fine.whole)
-  suits_multiple(y, at.whole * x_size, fine.whole)
   if x.is_between_edges(fine) {
     slide(x, y, distance, fine, y.step_toward_edge(fine))
   } else if y.is_between_edges(fine) {
     slide(y, x, distance, fine, x.step_toward_edge(fine))
-    axes_can_be_swapped(y, x, distance)
   } else {
     point_off_corner_passes(x, y, distance, fine)
   }
-}
-
-proof fn axes_can_be_swapped(x: Axis, y: Axis, distance: Int) {
-  claim passes_a_test(x, y, distance) == passes_a_test(y, x, distance)
-}
-
-proof fn suits_multiple(axis: Axis, count: Int, whole: Int) {
-  require whole == count * max(axis.run().abs(), 1)
-
-  claim axis.suits(whole)
 }
 
 proof fn stays_near_in_finer_parts(x: Axis, y: Axis, distance: Int, at: Fraction, factor: Int) {
@@ -88,6 +76,8 @@ proof fn stays_near_in_finer_parts(x: Axis, y: Axis, distance: Int, at: Fraction
   claim is_near(x, y, distance, Fraction { part: at.part * factor, whole: at.whole * factor })
 
   gap_scales(x, at, factor)
+
+  // The other gap grows by the same factor.
   gap_scales(y, at, factor)
   mul_monotonic(square(x.gap(at)) + square(y.gap(at)), square(at.whole * distance), square(factor))
 }
@@ -126,10 +116,6 @@ proof fn wider_is_nearer(narrow: Axis, wide: Axis, at: Fraction) {
   require wide.low <= narrow.low, wide.high >= narrow.high
 
   claim square(wide.gap(at)) <= square(narrow.gap(at))
-
-  mul_monotonic(wide.low, narrow.low, at.whole)
-  mul_monotonic(narrow.high, wide.high, at.whole)
-  square_grows(wide.gap(at), narrow.gap(at))
 }
 
 spec fn Axis.overlaps_within(self, distance: Int) -> Bool {
@@ -153,7 +139,6 @@ proof fn near_overlaps(x: Axis, y: Axis, distance: Int) {
   claim every at: Fraction {
     if is_near(x, y, distance, at) { x.overlaps_within(distance) and y.overlaps_within(distance) }
   } by {
-    prove square(x.gap(at)) >= 0, square(y.gap(at)) >= 0
     small_gap_overlaps(x, distance, at)
     small_gap_overlaps(y, distance, at)
   }
@@ -164,10 +149,7 @@ proof fn small_gap_overlaps(axis: Axis, distance: Int, at: Fraction) {
 
   claim axis.overlaps_within(distance)
 
-  mul_nonnegative(at.whole, distance)
   product_grows(at.whole * distance + 1, at.whole * distance + 1, axis.gap(at), axis.gap(at))
-  prove axis.gap(at) <= at.whole * distance
-  point_inside_overlaps(Axis { ..axis, low: axis.low - distance, high: axis.high + distance }, at)
 }
 
 // ## Sliding
@@ -190,8 +172,10 @@ proof fn slide(x: Axis, y: Axis, distance: Int, at: Fraction, step: Int) {
   } else if not x.is_between_edges(at) {
     point_off_corner_passes(x, y, distance, at)
   } else if at.part == 0 and step == -1 {
+    // It has reached the leg's start.
     point_at_end_passes(x, y, distance, at, 0)
   } else if at.part == at.whole and step == 1 {
+    // It has reached the leg's end.
     point_at_end_passes(x, y, distance, at, 1)
   } else {
     step_jumps_no_edge(x, at, step, x.low)
@@ -200,7 +184,6 @@ proof fn slide(x: Axis, y: Axis, distance: Int, at: Fraction, step: Int) {
     step_jumps_no_edge(y, at, step, y.high)
     mul_monotonic(y.low, y.high, at.whole)
     prove x.gap(next) == 0, y.gap(next) <= y.gap(at)
-    square_grows(y.gap(next), y.gap(at))
     slide(x, y, distance, next, step)
   }
 }
@@ -215,10 +198,7 @@ proof fn step_jumps_no_edge(axis: Axis, at: Fraction, step: Int, edge: Int) {
 
   if axis.run() != 0 {
     steps = at.whole / axis.run() * (axis.start - edge) + at.part
-    multiply_both_sides(at.whole, at.whole / axis.run() * axis.run(), axis.start - edge)
     prove here == steps * axis.run(), there == (steps + step) * axis.run()
-    scaling_keeps_order(steps, 0, axis.run().abs())
-    scaling_keeps_order(steps + step, 0, axis.run().abs())
   }
 }
 
@@ -250,11 +230,6 @@ proof fn point_inside_overlaps(axis: Axis, at: Fraction) {
   require at.is_on_leg(), axis.gap(at) == 0
 
   claim axis.overlaps()
-
-  mul_nonnegative(at.part, axis.run().abs())
-  mul_monotonic(at.part, at.whole, axis.run().abs())
-  scaling_keeps_order(min(axis.start, axis.end), axis.high, at.whole)
-  scaling_keeps_order(max(axis.start, axis.end), axis.low, at.whole)
 }
 
 // The edge that's farthest in the direction of `sign`.
@@ -273,7 +248,6 @@ proof fn corner_is_on_side(x: Axis, y: Axis, at: Fraction, sign: Int) {
   to_north = at.whole * north - y.position(at)
   prove sign * x.run() * to_north >= 0, -sign * y.run() * to_east >= 0
   prove at.whole * side(x, y, east, north) == x.run() * to_north - y.run() * to_east
-  scaling_keeps_order(sign * side(x, y, east, north), 0, at.whole)
 }
 
 proof fn point_off_corner_passes(x: Axis, y: Axis, distance: Int, at: Fraction) {
@@ -299,8 +273,6 @@ proof fn gap_is_to_nearest_edge(axis: Axis, at: Fraction) {
   require axis.low <= axis.high, at.whole > 0, not axis.is_between_edges(at)
 
   claim square(axis.gap(at)) == square(at.whole * axis.nearest_edge(at) - axis.position(at))
-
-  mul_monotonic(axis.low, axis.high, at.whole)
 }
 
 proof fn gaps_at_ends_are_least(axis: Axis, place: Int) {
@@ -308,9 +280,6 @@ proof fn gaps_at_ends_are_least(axis: Axis, place: Int) {
 
   claim square(axis.gap(Fraction { part: 0, whole: 1 })) <= square(place - axis.start)
   claim square(axis.gap(Fraction { part: 1, whole: 1 })) <= square(place - axis.end)
-
-  square_grows(axis.gap(Fraction { part: 0, whole: 1 }), place - axis.start)
-  square_grows(axis.gap(Fraction { part: 1, whole: 1 }), place - axis.end)
 }
 
 // A corner that's near some point of the leg is as near to one of its ends, or else is abeam.
@@ -345,9 +314,7 @@ proof fn start_is_nearest(a: Int, b: Int, x: Int, y: Int, distance: Int, at: Fra
 
   claim square(x) + square(y) <= square(distance)
 
-  mul_nonnegative(at.part, at.whole)
   mul_monotonic(a * x + b * y, 0, at.part * at.whole)
-  prove square(at.part * a) >= 0, square(at.part * b) >= 0
   cancel_square(square(x) + square(y), square(distance), at.whole)
 }
 
@@ -363,12 +330,6 @@ proof fn abeam_is_nearest(a: Int, b: Int, x: Int, y: Int, distance: Int, at: Fra
     == (square(gap_x) + square(gap_y)) * (square(a) + square(b))
   prove square(a * gap_x + b * gap_y) >= 0
   cancel_square(square(a * y - b * x), (square(a) + square(b)) * distance * distance, at.whole)
-}
-
-proof fn square_grows(a: Int, b: Int) {
-  require a.abs() <= b.abs()
-
-  claim square(a) <= square(b)
 }
 
 proof fn cancel_square(a: Int, b: Int, factor: Int) {
