@@ -37,7 +37,7 @@ SPEC.md leaves these to us. Each has the answer that the program gives today.
 - A fraction of a centimeter is refused. Coordinates go up to 10,000 km either way, depths and
   offsets up to 12,000 m, and a half width up to 10 km. A line may have 64 KiB.
 - Of equally shallow soundings, a survey keeps the first that was sent, a cell gives the survey whose
-  name sorts first, and `LEAST` gives the first along the route.
+  name sorts first, as does a review of it, and `LEAST` gives the first along the route.
 - A connection has one cursor, which `ROUTE` or `REVIEW` replaces.
 - `SUBMIT` ends the load even if it's refused. A load that isn't submitted ends with its connection.
 - An unknown command, a blank line, a wrong token or ten silent minutes closes the connection.

@@ -88,21 +88,41 @@ In a row, *along* is whole meters along the route, *cell* is its southwest corne
 `depth east north survey date quality`.
 
 ## What's proved
-- **Thinning.** A load keeps the shallowest sounding in each cell. A cell's least depth is a sounding
-  that counts, and none that counts is shallower.
+- **Thinning.** Adding a sounding to a load keeps the shallower one in its cell. A cell's least depth
+  is a committed sounding that counts, and none that counts is shallower.
 - **Poorer surveys.** A sounding counts unless a later survey that's at least as good surveys its
-  cell. So adding a poorer survey than the one that gives a cell its least depth never deepens it.
-- **Unknown water.** A cell is judged on every committed survey that has a sounding in it, and on
-  nothing else. It's unknown exactly when none of those covers it.
+  cell. So it still counts after a poorer survey is committed. The order of the five qualities is
+  only tested.
+- **Unknown water.** `CELL` and `ROUTE` judge a cell on every committed survey that has a sounding in
+  it, and on nothing else. It's unknown exactly when none of those covers it. `COVER` adds just the
+  water between its corners.
 - **Exact depths.** A kept depth is the reading plus the offset, to the centimeter.
-- **Reviews.** A review picks exactly the cells whose least depth is greater with the survey added.
-  A commit is refused if a survey that shares a sounded cell was committed after the given revision.
-- A committed survey is never changed or removed.
+- **Corridors.** A route's cursor doesn't end until it has given every cell that's within the half
+  width of any point of the route. `LEAST` gives a sounding that counts, none that counts in those
+  cells is shallower, and it reports `unknown=0` only if they've all been surveyed. It's only tested
+  that no other cells are included, and that their order, distances and exact counts are right.
+- **Reviews.** Whatever is saved between a review and a commit that's accepted with its revision, the
+  commit deepens exactly the cells that the review picked, from and to the depths that it found. It's
+  only tested that the cursor gives them all, and which sounding is shown when depths tie.
+- **Changes.** A submit, a commit or a discard saves or removes one whole survey under a new revision,
+  and changes no other. A pending survey's commit is turned down exactly when its revision is from
+  before the submit or hasn't come yet, or a survey that shares a sounded cell was committed after it.
+- A committed survey is never changed or removed. That's also checked at each change, as it runs.
+- No survey is saved or reviewed for a connection that hasn't signed in. Checking its token is only
+  tested.
 
-The rest is only tested. That includes which cells a corridor touches, adding them up for `LEAST`,
-reading and writing numbers and rows, cursors, sign-in, and that confirmed writes survive crashes and
-power failures. The tests compare the geometry with a second method, and the whole server with a
-plain list of soundings.
+The proofs begin with a parsed request, and end with the values that are written in a reply. They
+take the store's word for what it holds, and don't rule out a panic or an endless loop. Overflows and
+ranges are checked as the server runs, and a failed check ends that connection.
+
+The rest is only tested:
+- Reading requests, passing each to the right function, and writing numbers and rows. The tests
+  compare the whole server's rows with a plain list of soundings (src/model.tests), and the geometry
+  of whole routes with a second method.
+- That a refused request spoils a load and closes a cursor, and that a cursor outlasts later changes.
+- That `SUBMIT`, `COMMIT` and `DISCARD` happen whole or not at all, and last once they're confirmed,
+  through crashes, power failures, full disks and failed syncs.
+- Clients that act at once, and the largest surveys and corridors (test/largest.py).
 
 ## Sizes
 A survey may have a million cells (100 km²), which take about 130 MB of memory once saved. Allow
@@ -115,4 +135,5 @@ million a second, and is slower where many surveys overlap.
   writes replies.
 - **load** is the transaction that builds a **survey** on the **grid**, and **state** saves surveys.
 - **supersession** decides what counts in a cell, and **review** finds what gets deeper.
-- **corridor** finds a route's cells, for a **cursor** or a **summary**.
+- **corridor** finds a route's cells, for a **cursor** or a **summary**. **proofs/corridor** shows
+  why it misses none.
