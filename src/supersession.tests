@@ -52,3 +52,15 @@ test "a cell is unknown unless a survey covers it" {
   expect judge([spot(2020, :a1, 9)]) == :unknown(spot(2020, :a1, 9))
   expect judge([spot(2020, :a1, 3), covered(1900, :d, 9)]) == :surveyed(spot(2020, :a1, 3))
 }
+
+// A test's time is limited, and comparing every pair of these would take far longer.
+test "a cell that has been surveyed again every day is judged quickly" {
+  first = time.Date { year: 1500, month: 1, day: 1 }
+  findings = List.filled_by(150_000, day => {
+    var finding = covered(1500, :a1, Depth.units(day))
+    finding.survey.date = first.plus_days(day) else panic("that is before the year 2000")
+    finding
+  })
+
+  expect depth_of(findings) == 1499.99
+}
