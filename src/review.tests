@@ -40,7 +40,7 @@ test "whatever a cell's history, its work grows no faster than its number of sur
   least = judge(findings).least() else panic("the cell has soundings")
   latest = finding("new", history_size + 1, :a1, history_size + 1, true)
   deepening = deepening_by(latest, findings)
-  listed = findings.map(it => rows.finding_row(it, findings))
+  listed = rows.finding_rows(findings)
 
   expect deepening == Deepening { before: least, after: latest }
   counted = List.filled_by(history_size, index => {

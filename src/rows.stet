@@ -5,7 +5,7 @@ import ./review { Deepening }
 import ./state { Entry }
 import ./summary { Shallowest }
 import ./supersession { Finding, Verdict }
-import ./survey { Header, Survey }
+import ./survey { Header, Name, Survey }
 
 fn header_text(header: Header) -> Text { "{header.name} {header.date} {header.quality.label}" }
 
@@ -29,11 +29,16 @@ pub fn cell_counts(survey: Survey) -> Text {
   "covered={survey.coverage.size} sounded={survey.soundings.size} surveyed={surveyed}"
 }
 
-// `findings` has everything that was found in the same cell.
-pub fn finding_row(finding: Finding, findings: [Finding]) -> Text {
+// `findings` has everything that was found in one cell.
+pub fn finding_rows(findings: [Finding]) -> List<Text> {
+  successors = supersession.superseded_by(findings)
+  List.filled_by(findings.size, at => finding_row(findings[at], successors[at]))
+}
+
+fn finding_row(finding: Finding, superseded_by: Name?) -> Text {
   text = "{finding_text(finding)} {if finding.is_covered { "covered" } else { "spot" }}"
-  match findings.first_where(other => other.supersedes(finding)) {
-    some(later) => "SUPERSEDED {text} by={later.survey.name}\n"
+  match superseded_by {
+    some(name) => "SUPERSEDED {text} by={name}\n"
     none => "COUNTS {text}\n"
   }
 }

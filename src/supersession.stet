@@ -1,7 +1,7 @@
 // Decides which soundings still count in one cell, and so how deep it is. The answer depends on the
 // surveys' dates and qualities, and not on the order in which they were loaded.
 import ./grid { Cell }
-import ./survey { Header, Sounding, Survey }
+import ./survey { Header, Name, Quality, Sounding, Survey }
 
 // What one survey found in a cell: its shallowest sounding there, and whether it covers the cell.
 pub data Finding { survey: Header, sounding: Sounding, is_covered: Bool }
@@ -33,10 +33,13 @@ pub fn finding_in(survey: Survey, cell: Cell) -> Finding? {
   Finding { survey: survey.header, sounding, is_covered: survey.coverage.has(cell) }
 }
 
-pub fn Finding.supersedes(self, other: Finding) -> Bool {
-  @is_covered
-    and @survey.date > other.survey.date
-    and @survey.quality.rank >= other.survey.quality.rank
+// Whether it would supersede an earlier finding of that quality.
+fn Finding.rivals(self, quality: Quality) -> Bool {
+  @is_covered and @survey.quality.rank >= quality.rank
+}
+
+fn Finding.supersedes(self, other: Finding) -> Bool {
+  @rivals(other.survey.quality) and @survey.date > other.survey.date
 }
 
 // A finding counts unless a later survey, which is at least as good, covers its cell.
@@ -54,6 +57,44 @@ fn Finding.comes_before(self, other: Finding) -> Bool {
     or (@sounding.depth == other.sounding.depth and @survey.name < other.survey.name)
 }
 
+// Returns the position of the latest rival of that quality. It supersedes all that the others do.
+fn latest_rival(findings: [Finding], quality: Quality) -> Int? {
+  claim if result is some(at) { 0 <= at < findings.size and findings[at].rivals(quality) }
+  claim every other in findings {
+    if other.rivals(quality) {
+      result is some(at) and other.survey.date <= findings[at].survey.date
+    }
+  }
+
+  var latest: Int? = none
+  for at, finding in findings {
+    if latest is some(found) and finding.survey.date <= findings[found].survey.date { continue }
+    if finding.rivals(quality) { latest = at }
+  }
+
+  latest
+}
+
+// Names the first of the findings to supersede each of them, if any does.
+pub fn superseded_by(findings: [Finding]) -> List<Name?> {
+  // That's a rival that is later than all those before it, so these are in order of date.
+  candidates = Quality.all.map(quality => {
+    var rivals = List<Finding>()
+    for finding in findings {
+      if rivals.last() is some(last) and finding.survey.date <= last.survey.date { continue }
+      if finding.rivals(quality) { rivals.push(finding) }
+    }
+
+    rivals
+  })
+
+  findings.map(finding => {
+    rivals = candidates[Int(finding.survey.quality)]
+    rivals.get(rivals.partition_point(rival => not rival.supersedes(finding)))?.survey.name
+  })
+}
+
+// A channel may have been surveyed thousands of times, so this doesn't compare every pair.
 fn least_depth(findings: [Finding]) -> Finding? {
   claim if result is some(least) { findings.has(least) and counts(least, findings) }
   claim every finding in findings {
@@ -62,10 +103,16 @@ fn least_depth(findings: [Finding]) -> Finding? {
     }
   }
 
+  if findings.size <= 1 { return findings.first() }  // Most cells need no search.
+  rivals = Quality.all.map(quality => latest_rival(findings, quality))
   var least: Finding? = none
   for finding in findings {
     if least is some(found) and not finding.comes_before(found) { continue }
-    if not findings.any(other => other.supersedes(finding)) { least = finding }
+    if rivals[Int(finding.survey.quality)] is some(at) and findings[at].supersedes(finding) {
+      continue
+    }
+
+    least = finding
   }
 
   least

@@ -1,3 +1,4 @@
+import random
 import time
 import ./grid { Point }
 import ./survey { Depth, Quality }
@@ -63,4 +64,17 @@ test "a cell that has been surveyed again every day is judged quickly" {
   })
 
   expect depth_of(findings) == 1499.99
+}
+
+test "a superseded finding names the first survey to supersede it" (seed: u64) {
+  var rng = random.new(seed)
+  findings = List.filled_by(rng.below(40), index => {
+    var finding = spot(2000 + rng.below(12), Quality.all[rng.below(5)], 5)
+    finding.survey.name = "s{index}"
+    finding.is_covered = rng.below(4) > 0
+    finding
+  })
+
+  expect superseded_by(findings)
+    == findings.map(it => findings.first_where(other => other.supersedes(it))?.survey.name)
 }

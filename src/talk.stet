@@ -168,9 +168,8 @@ fn list_surveys(edit connection: Connection, state: State) {
 fn explain_cell(edit connection: Connection, state: State, cell: Cell) {
   claim before rows.cell_row(shown, verdict) { shown == cell and state.agrees_with(verdict, cell) }
 
-  findings = state.findings(cell)
   connection.send(rows.cell_row(cell, state.verdict(cell)))
-  for finding in findings { connection.send(rows.finding_row(finding, findings)) }
+  for row in rows.finding_rows(state.findings(cell)) { connection.send(row) }
 
   connection.send("OK revision={state.revision}\n")
 }
