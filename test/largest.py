@@ -1,15 +1,9 @@
 #!/usr/bin/env python3
 # Runs the largest survey, review and corridors through the built server, with a kill in the middle.
-# The test runner sets PROGRAM and PORT.
-import os
-import secrets
-import socket
-import subprocess
 import threading
 import time
 
-PORT = int(os.environ["PORT"])
-TOKEN = secrets.token_hex(16)
+from harness import Client, start_server
 
 # A survey may have a million cells. These lie where coordinates take the most room.
 SIDE = 1000
@@ -17,69 +11,21 @@ WEST = SOUTH = 9_980_000
 EAST = NORTH = WEST + 10 * SIDE
 
 
-def start_server():
-    process = subprocess.Popen(
-        [os.environ["PROGRAM"], "--listen", f"127.0.0.1:{PORT}", "--data", "data"],
-        env={**os.environ, "TOKENS": f"tester:{TOKEN}"},
-        stdout=subprocess.PIPE,
-    )
-    assert process.stdout.readline().startswith(b"listening"), "the server didn't start"
-    return process
-
-
-class Client:
-    def __init__(self):
-        self.stream = socket.create_connection(("127.0.0.1", PORT), timeout=120).makefile("rwb")
-        self.expect(f"AUTH {TOKEN}", "OK")
-
-    def ask(self, request):
-        """Returns the reply's lines."""
-        began = time.monotonic()
-        self.stream.write(request.encode() + b"\n")
-        self.stream.flush()
-        lines = []
-        while not lines or not lines[-1].startswith(("OK", "ERR")):
-            line = self.stream.readline()
-            assert line, f"no reply to {request[:60]}"
-            lines.append(line.decode().rstrip())
-        seconds = time.monotonic() - began
-        if seconds > 0.3:
-            print(f"{seconds:.1f} s: {request[:60]}")
-        return lines
-
-    def expect(self, request, *expected):
-        lines = self.ask(request)
-        assert lines == list(expected), f"{request[:60]} gave {lines[:3]}"
-
-    def expect_error(self, request, reason):
-        lines = self.ask(request)
-        assert lines[0].startswith(f"ERR {reason} "), f"{request[:60]} gave {lines[:3]}"
-
-    def load(self, header, depth):
-        self.expect(f"BEGIN {header}", "OK")
-        self.expect(f"COVER {WEST} {SOUTH} {EAST} {NORTH}", "OK")
-        for east in range(WEST, EAST, 10):
-            soundings = (f"{east}.55 {north}.55 {depth}" for north in range(SOUTH, NORTH, 10))
-            self.expect("SOUND " + " ".join(soundings), "OK")
-
-    def count_rows(self, kind):
-        """Fetches all of the cursor, and counts its rows of that kind."""
-        count = 0
-        while True:
-            *rows, status = self.ask("FETCH 10000")
-            count += sum(row.startswith(kind) for row in rows)
-            if status != "OK more":
-                assert status == "OK end", status
-                return count
+def load(client, header, depth):
+    client.expect(f"BEGIN {header}", "OK")
+    client.expect(f"COVER {WEST} {SOUTH} {EAST} {NORTH}", "OK")
+    for east in range(WEST, EAST, 10):
+        soundings = (f"{east}.55 {north}.55 {depth}" for north in range(SOUTH, NORTH, 10))
+        client.expect("SOUND " + " ".join(soundings), "OK")
 
 
 def load_surveys(client):
     counts = "covered=1000000 sounded=1000000 surveyed=1000000"
-    client.load("old 1990-01-01 B 0", "11000.01")
+    load(client, "old 1990-01-01 B 0", "11000.01")
     client.expect("SUBMIT", f"OK revision=1 {counts}")
     client.expect("COMMIT old 1", "OK revision=2")
 
-    client.load("new 2020-01-01 A1 -0.5", "11999.99")
+    load(client, "new 2020-01-01 A1 -0.5", "11999.99")
     client.expect(f"SOUND {WEST + 7001} {SOUTH + 3001} 11500", "OK")
     client.expect("SUBMIT", f"OK revision=3 {counts}")
     client.expect("REVIEW new", "OK revision=3 deeper=1000000")
@@ -88,7 +34,7 @@ def load_surveys(client):
 
 
 def go_over_the_limits(client):
-    client.load("over 2020-01-01 A1 0", "5")
+    load(client, "over 2020-01-01 A1 0", "5")
     client.expect_error("SOUND 0 0 5", "too_many_cells")
     client.expect("ROLLBACK", "OK")
     client.expect("BEGIN over 2020-01-01 A1 0", "OK")

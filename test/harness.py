@@ -1,0 +1,58 @@
+# Starts the built server, and talks to it. The test runner sets PROGRAM and PORT.
+import os
+import secrets
+import socket
+import subprocess
+import time
+
+PORT = int(os.environ["PORT"])
+TOKEN = secrets.token_hex(16)
+
+
+def start_server():
+    process = subprocess.Popen(
+        [os.environ["PROGRAM"], "--listen", f"127.0.0.1:{PORT}", "--data", "data"],
+        env={**os.environ, "TOKENS": f"tester:{TOKEN}"},
+        stdout=subprocess.PIPE,
+    )
+    assert process.stdout.readline().startswith(b"listening"), "the server didn't start"
+    return process
+
+
+class Client:
+    def __init__(self):
+        self.stream = socket.create_connection(("127.0.0.1", PORT), timeout=120).makefile("rwb")
+        self.expect(f"AUTH {TOKEN}", "OK")
+
+    def ask(self, request):
+        """Returns the reply's lines."""
+        began = time.monotonic()
+        self.stream.write(request.encode() + b"\n")
+        self.stream.flush()
+        lines = []
+        while not lines or not lines[-1].startswith(("OK", "ERR")):
+            line = self.stream.readline()
+            assert line, f"no reply to {request[:60]}"
+            lines.append(line.decode().rstrip())
+        seconds = time.monotonic() - began
+        if seconds > 0.3:
+            print(f"{seconds:.1f} s: {request[:60]}")
+        return lines
+
+    def expect(self, request, *expected):
+        lines = self.ask(request)
+        assert lines == list(expected), f"{request[:60]} gave {lines[:3]}"
+
+    def expect_error(self, request, reason):
+        lines = self.ask(request)
+        assert lines[0].startswith(f"ERR {reason} "), f"{request[:60]} gave {lines[:3]}"
+
+    def count_rows(self, kind):
+        """Fetches all of the cursor, and counts its rows of that kind."""
+        count = 0
+        while True:
+            *rows, status = self.ask("FETCH 10000")
+            count += sum(row.startswith(kind) for row in rows)
+            if status != "OK more":
+                assert status == "OK end", status
+                return count
