@@ -9,10 +9,10 @@ PORT = int(os.environ["PORT"])
 TOKEN = secrets.token_hex(16)
 
 
-def start_server():
+def start_server(**settings):
     process = subprocess.Popen(
         [os.environ["PROGRAM"], "--listen", f"127.0.0.1:{PORT}", "--data", "data"],
-        env={**os.environ, "TOKENS": f"tester:{TOKEN}"},
+        env={**os.environ, "TOKENS": f"tester:{TOKEN}", **settings},
         stdout=subprocess.PIPE,
     )
     assert process.stdout.readline().startswith(b"listening"), "the server didn't start"
@@ -20,9 +20,10 @@ def start_server():
 
 
 class Client:
-    def __init__(self):
+    def __init__(self, signs_in=True):
         self.stream = socket.create_connection(("127.0.0.1", PORT), timeout=120).makefile("rwb")
-        self.expect(f"AUTH {TOKEN}", "OK")
+        if signs_in:
+            self.expect(f"AUTH {TOKEN}", "OK")
 
     def ask(self, request):
         """Returns the reply's lines."""
