@@ -5,9 +5,11 @@ import ./grid { Cell }
 import ./review
 import ./rows
 import ./state { State }
-import ./survey { Survey }
+import ./survey { Name, Survey }
 
 pub type Cursor { snapshot: Frozen<State>, source: Source }
+  // A client may keep it for ever, so its snapshot mustn't keep a survey that can be discarded.
+  claim every name: Name { @snapshot.pending.row(name) is none }
 
 type Source = route(Scan) | review(Review)
 
