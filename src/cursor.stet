@@ -18,23 +18,26 @@ data Review { survey: Frozen<Survey>, cells: List<Cell>, fetched: Size = 0 }
 // Whether it's a route's cursor, and still has to give a row for this cell.
 spec fn Cursor.owes(self, cell: Cell) -> Bool { @source is :route(scan) and scan.owes(cell) }
 
-pub fn Cursor.along(take snapshot: Frozen<State>, take corridor: Corridor) -> Cursor {
+pub fn Cursor.along(state: State, take corridor: Corridor) -> Cursor {
+  claim identical(result.snapshot.committed, state.committed)
   claim every cell: Cell {
     if (old corridor).touches(cell) { result.owes(cell) }
   }
 
-  Cursor { snapshot, source: :route(Scan(corridor)) }
+  Cursor { snapshot: Frozen.of(state.without_pending()), source: :route(Scan(corridor)) }
 }
 
 pub fn Cursor.of_review(
-  take snapshot: Frozen<State>,
+  state: State,
   take survey: Frozen<Survey>,
   take cells: List<Cell>,
 ) -> Cursor {
-  // `cells` are those that the survey deepens in this snapshot.
-  proved require cells == review.deepened_cells(snapshot.value, survey.value)
+  // `cells` are those that the survey deepens in this state.
+  proved require cells == review.deepened_cells(state, survey.value)
 
-  Cursor { snapshot, source: :review(Review { survey, cells }) }
+  claim identical(result.snapshot.committed, state.committed)
+
+  Cursor { snapshot: Frozen.of(state.without_pending()), source: :review(Review { survey, cells }) }
 }
 
 pub fn Cursor.next_row(edit self) -> Text? {

@@ -160,6 +160,11 @@ pub fn State.verdict(self, cell: Cell) -> Verdict {
   supersession.judge(@findings(cell))
 }
 
+// The result shares its committed surveys with this state, so it takes hardly any memory.
+pub fn State.without_pending(self) -> State {
+  State { revision: @revision, committed: copy @committed }
+}
+
 pub fn State.pending_entry(self, name: Name) -> Entry {
   @pending.get(name) else fail Rejection.not_pending
 }

@@ -111,8 +111,8 @@ fn Session.respond(
       connection.send("OK revision={revision}\n")
     }
     :surveys => list_surveys(edit connection, database.state())
-    :cell(point) => explain_cell(edit connection, database.state(), point.cell())
-    :least(corridor) => find_least(edit connection, database.state(), corridor)
+    :cell(point) => explain_cell(edit connection, public_state(), point.cell())
+    :least(corridor) => find_least(edit connection, public_state(), corridor)
     :route(corridor) => {
       snapshot = database.state()
       @cursor = Cursor.along(snapshot, corridor)
@@ -121,6 +121,9 @@ fn Session.respond(
     :fetch(count) => @fetch(edit connection, count)
   }
 }
+
+// A query may wait a long time for its turn or its client, and mustn't keep a discarded survey.
+fn public_state() -> State { database.state().without_pending() }
 
 fn Session.log(self, action: Literal, name: Name, revision: Int) {
   user = @user else panic("a change needs a sign-in")
