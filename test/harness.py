@@ -25,16 +25,23 @@ class Client:
         if signs_in:
             self.expect(f"AUTH {TOKEN}", "OK")
 
-    def ask(self, request):
-        """Returns the reply's lines."""
-        began = time.monotonic()
+    def send(self, request):
         self.stream.write(request.encode() + b"\n")
         self.stream.flush()
+
+    def read_reply(self, request):
         lines = []
         while not lines or not lines[-1].startswith(("OK", "ERR")):
             line = self.stream.readline()
             assert line, f"no reply to {request[:60]}"
             lines.append(line.decode().rstrip())
+        return lines
+
+    def ask(self, request):
+        """Returns the reply's lines."""
+        began = time.monotonic()
+        self.send(request)
+        lines = self.read_reply(request)
         seconds = time.monotonic() - began
         if seconds > 0.3:
             print(f"{seconds:.1f} s: {request[:60]}")
