@@ -39,10 +39,24 @@ def ask_all_at_once(clients, requests):
 middle = f"{WEST + 750} {SOUTH + 750}"
 beside = f"{WEST + 750} {SOUTH + 751}"
 
+# These nearly fill a line.
+long_route = f"{middle} {beside} " * 1800
+most_waypoints = " 1 1 2 2" * 8180
+
+# Each request that needs no token, at its largest in each way: its line, its cursor and its reply.
+LARGEST = [
+    [f"ROUTE 700 {long_route}"] + ["FETCH 10000"] * 4,
+    [f"ROUTE 10000 0 0 9000000 8000000{most_waypoints}", "FETCH 10000"],
+    [f"LEAST 0{most_waypoints}"] * 2,
+    [f"LEAST 1000 {middle}"],
+    [f"CELL {middle}"] * 2000,
+]
+
 server = start_server(STET_MEMORY=MEMORY)
 try:
     clients = [Client(signs_in=index == 0) for index in range(SLOTS)]
     commit_survey(clients[0])
-    ask_all_at_once(clients, [f"ROUTE 700 {middle} {beside} {middle} {beside}"] + ["FETCH 10000"] * 4)
+    for requests in LARGEST:
+        ask_all_at_once(clients, requests)
 finally:
     server.kill()
