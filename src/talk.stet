@@ -23,6 +23,9 @@ import ./survey { Name }
 
 const max_line_size = 64 << 10
 
+// A long reply is sent in pieces of about this size, so that it fits in a connection's memory.
+const piece_size = 16 << 10
+
 pub const options: listener.Options = listener.Options {
   idle_timeout: 10m,
   request_read_timeout: 1m,
@@ -146,18 +149,19 @@ fn Session.open_review(edit self, edit connection: Connection, name: Name) {
 
 fn Session.fetch(edit self, edit connection: Connection, count: RowCount) {
   edit cursor = @cursor else fail Rejection.no_cursor
-  var reply = ""
+  var piece = ""
   for _ in 0..count {
     row = cursor.next_row() else {
       @cursor = none
-      return connection.send("{reply}OK end\n")
+      return connection.send("{piece}OK end\n")
     }
 
-    reply.add(row)
+    piece.add(row)
+    if piece.size >= piece_size { connection.send(replace(edit piece, "")) }
     if not tasks.yield_now() { fail listener.EndReason.aborted }
   }
 
-  connection.send("{reply}OK more\n")
+  connection.send("{piece}OK more\n")
 }
 
 fn list_surveys(edit connection: Connection, state: State) {
