@@ -1,5 +1,6 @@
 #!/usr/bin/env python3
 # Every client that the server lets in gets its answers, though they all ask at once and read late.
+# One more is told that the server is busy, until someone leaves.
 import time
 
 from harness import Client, start_server
@@ -36,6 +37,16 @@ def ask_all_at_once(clients, requests):
             assert client.read_reply(request) == reply, f"{request[:60]} got another reply"
 
 
+def come_when_full(clients):
+    Client(signs_in=False).expect_error("CELL 5 5", "busy")
+    clients.pop().stream.close()
+    deadline = time.monotonic() + 30
+    while (reply := Client(signs_in=False).ask("CELL 5 5"))[0].startswith("ERR busy "):
+        assert time.monotonic() < deadline, "the place of the client that left wasn't freed"
+        time.sleep(0.1)
+    assert reply == ["UNKNOWN 0 0", "OK revision=2"], reply
+
+
 middle = f"{WEST + 750} {SOUTH + 750}"
 beside = f"{WEST + 750} {SOUTH + 751}"
 
@@ -58,5 +69,6 @@ try:
     commit_survey(clients[0])
     for requests in LARGEST:
         ask_all_at_once(clients, requests)
+    come_when_full(clients)
 finally:
     server.kill()
