@@ -18,6 +18,13 @@ data Review { survey: Frozen<Survey>, cells: List<Cell>, fetched: Size = 0 }
 // Whether it's a route's cursor, and still has to give a row for this cell.
 spec fn Cursor.owes(self, cell: Cell) -> Bool { @source is :route(scan) and scan.owes(cell) }
 
+// Whether it's a review's cursor of this survey, and still has to give a row for this cell.
+spec fn Cursor.owes_review(self, survey: Survey, cell: Cell) -> Bool {
+  @source is :review(list)
+    and identical(list.survey.value, survey)
+    and any at in list.fetched..list.cells.size { list.cells[at] == cell }
+}
+
 pub fn Cursor.along(state: State, take corridor: Corridor) -> Cursor {
   claim identical(result.snapshot.committed, state.committed)
   claim every cell: Cell {
@@ -36,6 +43,9 @@ pub fn Cursor.of_review(
   proved require cells == review.deepened_cells(state, survey.value)
 
   claim identical(result.snapshot.committed, state.committed)
+  claim every cell: Cell {
+    result.owes_review((old survey).value, cell) == (old cells).has(cell)
+  }
 
   Cursor { snapshot: Frozen.of(state.without_pending()), source: :review(Review { survey, cells }) }
 }
@@ -63,6 +73,15 @@ pub fn Cursor.next_row(edit self) -> Text? {
     old @source is :review(list)
       and list.cells.get(list.fetched) == cell
       and review.deepening_at((old @snapshot).value, list.survey.value, cell) == deepening
+  }
+
+  // **Reviews.** A review's cursor doesn't end until it has given a row for each of its cells.
+  claim every survey: Survey, cell: Cell {
+    if (old self).owes_review(survey, cell) {
+      result is some(row)
+        and (@owes_review(survey, cell)
+          or any rows.deeper_row(shown, _) returned written { shown == cell and written == row })
+    }
   }
 
   match edit @source {
