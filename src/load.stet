@@ -9,6 +9,9 @@ const earliest_time_zone = 14h
 pub type Load = closed | open(Survey) | spoiled
 
 pub fn Load.begin(edit self, header: Header, now: Moment) {
+  // The survey has the date, quality and offset that were given, and nothing from an earlier load.
+  claim if succeeds { self is :open(survey) and survey.is_blank(header) }
+
   if self is not :closed { fail Rejection.loading }
 
   // A survey with a mistyped year would supersede every true one until then.
@@ -27,11 +30,17 @@ pub fn Load.survey(edit self) -> edit Survey fails Rejection {
 // Call this whenever a request is refused. A client that sends ahead of its replies could otherwise
 // submit a survey that's missing its shallowest sounding.
 pub fn Load.spoil(edit self) {
+  claim self is not :open(_)
+
   if self is :open(_) { self = :spoiled }
 }
 
 // Ends the load, even if it was spoiled, and returns its survey.
 pub fn Load.finish(edit self) -> Survey {
+  claim succeeds == (old self is :open(survey) and not survey.soundings.is_empty())
+  claim if succeeds { old self is :open(survey) and identical(result, survey) }
+  claim self is :closed
+
   match replace(edit self, :closed) {
     :closed => fail Rejection.no_load
     :spoiled => fail Rejection.spoiled

@@ -45,7 +45,16 @@ pub type Survey {
 
 pub Survey is store.Row
 
-pub fn Survey.new(header: Header) -> Survey { Survey { header } }
+pub fn Survey.new(header: Header) -> Survey {
+  claim result.is_blank(header)
+
+  Survey { header }
+}
+
+// Whether it has just that header, with no soundings and no coverage.
+pub spec fn Survey.is_blank(self, header: Header) -> Bool {
+  @header == header and @soundings.is_empty() and @coverage.is_empty()
+}
 
 pub fn Survey.add_sounding(edit self, position: Point, reading: Reading) {
   spec home = position.cell()
