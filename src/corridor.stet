@@ -13,6 +13,12 @@ pub type Corridor { waypoints: List<Point>, half_width: HalfWidth } where waypoi
 pub fn Corridor.new(take waypoints: List<Point>, half_width: HalfWidth) -> Corridor {
   require not waypoints.is_empty()
 
+  // The claims on a scan are about its corridor, so that has to be all of the one that was asked
+  // for.
+  spec route = (old waypoints).deduped()
+  claim result.half_width == half_width
+  claim result.waypoints == if route.size == 1 { route + route } else { route }
+
   waypoints.dedup()
   if waypoints.size == 1 { waypoints.push(waypoints[0]) }
   Corridor { waypoints, half_width }

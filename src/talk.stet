@@ -37,6 +37,11 @@ pub const options: listener.Options = listener.Options {
 type Session { user: Text? = none, load: Load = :closed, cursor: Cursor? = none }
 
 pub fn handle_connection(edit connection: Connection, tokens: config.Tokens) {
+  // A connection isn't signed in until one of its tokens has been accepted.
+  claim before Session.respond(session, _, _, _) {
+    session.user is none or auth_throttle.verify_token_text returned :valid(_)
+  }
+
   var session = Session {}
   loop {
     connection.mark_idle()
