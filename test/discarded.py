@@ -11,9 +11,11 @@ def submit_draft(client, revision):
     client.expect("BEGIN draft 2020-01-01 B 0", "OK")
     client.expect(f"COVER 0 0 {10 * COLUMNS} {10 * ROWS}", "OK")
     for column in range(COLUMNS):
-        client.expect("SOUND " + " ".join(f"{10 * column} {10 * row} 5" for row in range(ROWS)), "OK")
+        soundings = (f"{10 * column} {10 * row} 5" for row in range(ROWS))
+        client.expect("SOUND " + " ".join(soundings), "OK")
     cells = COLUMNS * ROWS
-    client.expect("SUBMIT", f"OK revision={revision} covered={cells} sounded={cells} surveyed={cells}")
+    counts = f"covered={cells} sounded={cells} surveyed={cells}"
+    client.expect("SUBMIT", f"OK revision={revision} {counts}")
 
 
 server = start_server(STET_MEMORY=MEMORY)
