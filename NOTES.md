@@ -16,6 +16,15 @@ SPEC.md leaves these to us. Each has the answer that the program gives today.
   it means that a survey with a wrong offset stays until a later one supersedes it.
 - **Is a review compulsory, or a second person?** No. SPEC.md says that a reviewer *can* list what
   gets deeper.
+- **Should queries need a token, or have a quota?** They don't. So anyone who can reach the server can
+  take all of its connections, or keep it busy with large `LEAST`s. Different addresses take turns at
+  the processor, but clients behind one tunnel share an address, and wait behind each other.
+- **Should a `LEAST` stop when its client closes the connection?** It runs to its end. The server
+  can't tell that from a client that has only finished sending, as `nc -N` has, and still wants its
+  answer.
+- **May a client send a whole load before it reads any reply?** Only up to a few hundred thousand
+  lines, so a large one needs many soundings on each. Otherwise the server would have to hold any
+  amount of input, or `COVER` and `SOUND` would have to go unanswered.
 
 ## Rules that must always hold
 1. Thinning never loses the shallowest sounding that still counts in a cell.
@@ -38,6 +47,8 @@ SPEC.md leaves these to us. Each has the answer that the program gives today.
   offsets up to 12,000 m, and a half width up to 10 km. A line may have 64 KiB.
 - Of equally shallow soundings, a survey keeps the first that was sent, a cell gives the survey whose
   name sorts first, as does a review of it, and `LEAST` gives the first along the route.
+- Of the surveys that supersede a sounding, `CELL` names the one whose name sorts first, even if that
+  has been superseded too.
 - A connection has one cursor, which `ROUTE` or `REVIEW` replaces.
 - `SUBMIT` ends the load even if it's refused. A load that isn't submitted ends with its connection.
 - An unknown command, a blank line, a wrong token or ten silent minutes closes the connection.

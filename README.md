@@ -64,7 +64,9 @@ A cell that nothing surveys is unknown, even if it has a sounding.
 ## The protocol
 A request is one line of words. Its reply is any number of rows, and then one line that begins with
 `OK` or `ERR reason`. src/rejection.stet lists the reasons, apart from `busy` and `too_long`, which
-close the connection. All lengths are in meters, with up to two decimals.
+close the connection. All lengths are in meters, with up to two decimals. A client may send ahead of
+its replies, but has to read them as it goes. Once a megabyte or so is unread the server stops
+reading, and a minute later it closes the connection.
 
 | After `AUTH token` | |
 |-|-|
@@ -82,7 +84,7 @@ close the connection. All lengths are in meters, with up to two decimals.
 | `LEAST half-width east north …` | Gives `SHALLOWEST along cell sounding`, if there's any sounding, and counts the cells. **Unless `unknown=0`, the corridor may be shallower.** |
 | `ROUTE half-width east north …` | Opens a cursor of `DEPTH along cell sounding` and `UNKNOWN along cell [sounding]`, for each cell that the corridor touches, in order along the route. |
 | `FETCH count` | Gives up to 10,000 rows, and `OK more` or `OK end`. A cursor doesn't see later changes, and any `ERR` closes it. |
-| `CELL east north` | Gives that cell's `DEPTH` or `UNKNOWN`, and each survey's sounding as `COUNTS` or `SUPERSEDED`. |
+| `CELL east north` | Gives that cell's `DEPTH` or `UNKNOWN`, and each survey's sounding as `COUNTS` or `SUPERSEDED`. Those end with `covered` or `spot`, and then `by=survey` if it's superseded. |
 
 In a row, *along* is whole meters along the route, *cell* is its southwest corner, and *sounding* is
 `depth east north survey date quality`.
@@ -96,39 +98,51 @@ In a row, *along* is whole meters along the route, *cell* is its southwest corne
 - **Unknown water.** `CELL` and `ROUTE` judge a cell on every committed survey that has a sounding in
   it, and on nothing else. It's unknown exactly when none of those covers it. `COVER` adds just the
   water between its corners.
-- **Exact depths.** A kept depth is the reading plus the offset, to the centimeter.
+- **Exact depths.** A kept depth is the reading plus the offset from `BEGIN`, to the centimeter.
 - **Corridors.** A route's cursor doesn't end until it has given every cell that's within the half
   width of any point of the route. `LEAST` gives a sounding that counts, none that counts in those
   cells is shallower, and it reports `unknown=0` only if they've all been surveyed. It's only tested
   that no other cells are included, and that their order, distances and exact counts are right.
 - **Reviews.** Whatever is saved between a review and a commit that's accepted with its revision, the
-  commit deepens exactly the cells that the review picked, from and to the depths that it found. It's
-  only tested that the cursor gives them all, and which sounding is shown when depths tie.
+  commit deepens exactly the cells that the review picked, from and to the depths that it found. Its
+  cursor doesn't end until it has given a row for each of those cells. It's only tested that the
+  cursor's trimmed copy of the database gives the same depths, and which sounding is shown on a tie.
 - **Changes.** A submit, a commit or a discard saves or removes one whole survey under a new revision,
   and changes no other. A pending survey's commit is turned down exactly when its revision is from
   before the submit or hasn't come yet, or a survey that shares a sounded cell was committed after it.
 - A committed survey is never changed or removed. That's also checked at each change, as it runs.
-- No survey is saved or reviewed for a connection that hasn't signed in. Checking its token is only
-  tested.
+- No survey is saved or reviewed for a connection until the token check has accepted it. The check
+  itself is only tested.
+- A cursor's copy of the database has all the committed surveys, and no pending one.
 
 The proofs begin with a parsed request, and end with the values that are written in a reply. They
 take the store's word for what it holds, and don't rule out a panic or an endless loop. Overflows and
 ranges are checked as the server runs, and a failed check ends that connection.
 
 The rest is only tested:
-- Reading requests, passing each to the right function, and writing numbers and rows. The tests
-  compare the whole server's rows with a plain list of soundings (src/model.tests), and the geometry
-  of whole routes with a second method.
+- Reading requests, passing each to the right function with the current state, and writing and
+  sending numbers and rows. The tests compare the whole server's rows with a plain list of soundings
+  (src/model.tests), and the geometry of whole routes with a second method.
+- Which of a cell's soundings `CELL` lists as superseded, and by what.
 - That a refused request spoils a load and closes a cursor, and that a cursor outlasts later changes.
 - That `SUBMIT`, `COMMIT` and `DISCARD` happen whole or not at all, and last once they're confirmed,
   through crashes, power failures, full disks and failed syncs.
-- Clients that act at once, and the largest surveys and corridors (test/largest.py).
+- Clients that act at once, a cell with a long history, and the largest surveys and corridors
+  (test/largest.py).
+- That a full server answers all the clients that it let in (test/crowd.py), and that open cursors
+  don't keep discarded surveys in memory (test/discarded.py).
 
 ## Sizes
-A survey may have a million cells (100 km²), which take about 130 MB of memory once saved. Allow
-1 GB more for loading one that large. Saving it holds up other clients for a second or two, as does
-the store's occasional rewrite of it. `LEAST` takes corridors of up to 20 million cells, at about two
-million a second, and is slower where many surveys overlap.
+A survey may have a million cells (100 km²), which take about 130 MB of memory once saved, or twice
+that if they're widely scattered. Allow 1 GB more for loading one that large. Saving it holds up other
+clients for a second or two, as does the store's occasional rewrite of it. If memory runs out, a write
+gets `ERR not_saved`, or its connection is reset and the log says why.
+
+`LEAST` takes corridors of up to 20 million cells, at about two million a second. Each further survey
+of a cell adds about that time again, and `ROUTE` and `REVIEW` slow down in the same way.
+
+The server lets in one client for each 2 MB of its memory, which `STET_MEMORY` sets, and tells the
+rest `ERR busy`.
 
 ## The code
 - **main** starts the server, **talk** handles a connection, **protocol** parses requests and **rows**
