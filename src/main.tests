@@ -16,11 +16,19 @@ fn with_server(scenario: fn()) {
 // Sends requests on the named connection, which stays open, and returns the lines of their replies.
 // An error's explanation is left out.
 fn send_anonymously(connection: Str, requests: [Str]) -> List<Text> {
-  reply = write_bytes(connection, "{requests.join("\n")}\n", 10s).bytes().utf8_lossy()
-  reply.lines().map(line => match line.words().list()[..] {
+  reply = scenarios.write_bytes_until(connection, "{requests.join("\n")}\n", 10s, so_far => {
+    so_far.is_closed() or has_replies(so_far.bytes().utf8_lossy(), requests.size)
+  })
+
+  reply.bytes().utf8_lossy().lines().map(line => match line.words().list()[..] {
     ["ERR", reason, ..] => "ERR {reason}"
     else => "{line}"
   })
+}
+
+fn has_replies(text: Str, count: Int) -> Bool {
+  text.ends_with("\n")
+    and text.lines().count(line => line.starts_with("OK") or line.starts_with("ERR")) == count
 }
 
 // The same, after signing in.
