@@ -355,6 +355,21 @@ test "whatever fails, a survey is discarded or kept whole, and a confirmed disca
   })
 }
 
+// Sends the request to a slow disk, and leaves before the reply.
+fn give_up_on(request: Str) {
+  set_disk_fault(:slow(1s))
+  expect write_bytes("ann", "{request}\n", 200ms).bytes().is_empty()
+  close("ann")
+}
+
+test "SURVEYS shows a commit whose client gave up waiting for it" {
+  with_server(() => {
+    _ = submit("ann", bar_header, bar_lines)
+    give_up_on("COMMIT bar 1")
+    expect bar_status("bo") == bar_committed()
+  })
+}
+
 // ## Reviewing
 
 test "a review lists the cells that get deeper, and no others" {
