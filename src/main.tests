@@ -370,6 +370,27 @@ test "SURVEYS shows a commit whose client gave up waiting for it" {
   })
 }
 
+test "after any write that got no reply, what SURVEYS says is final" {
+  with_server(() => {
+    _ = submit("ann", "waiting 2020-05-01 B 0", ["SOUND 1 1 5"])
+    load("ann", bar_header, bar_lines)
+    give_up_on(each("SUBMIT", "COMMIT waiting 1", "DISCARD waiting"))
+    wait(each(0s, 300ms, 2s))
+    listed = send("bo", "SURVEYS")
+
+    if each(false, true) {
+      power_loss()
+      set_disk_fault(:ok)
+      start([])
+    } else {
+      wait(1m)
+    }
+
+    expect send("cy", "SURVEYS") == listed
+    expect listed.ends_with("OK revision=2")
+  })
+}
+
 // ## Reviewing
 
 test "a review lists the cells that get deeper, and no others" {
