@@ -77,7 +77,7 @@ reading, and a minute later it closes the connection.
 | `REVIEW name` | Opens a cursor of `DEEPER cell before after`, where those are soundings. Any connection can review. |
 | `COMMIT name revision` | Makes a pending survey count. Pass the revision from `REVIEW` or `SUBMIT`. It's refused as `stale` if a survey with a sounding in one of the same cells has been committed since. |
 | `DISCARD name` | Removes a pending survey. |
-| `SURVEYS` | Lists the `COMMITTED` and `PENDING` surveys. Check it if a write got no reply, or `ERR unsure`. |
+| `SURVEYS` | Lists the `COMMITTED` and `PENDING` surveys. Check it if a write got no reply, or `ERR unsure`. It first waits for any write that the server has begun to save. |
 
 | For anyone | |
 |-|-|
@@ -126,7 +126,7 @@ The rest is only tested:
 - Which of a cell's soundings `CELL` lists as superseded, and by what.
 - That a refused request spoils a load and closes a cursor, and that a cursor outlasts later changes.
 - That `SUBMIT`, `COMMIT` and `DISCARD` happen whole or not at all, and last once they're confirmed,
-  through crashes, power failures, full disks and failed syncs.
+  through crashes, power failures, full disks and failed syncs, and that `SURVEYS` waits for them.
 - Clients that act at once, a cell with a long history, and the largest surveys and corridors
   (test/largest.py).
 - That a full server answers all the clients that it let in (test/crowd.py), and that open cursors

@@ -118,7 +118,10 @@ fn Session.respond(
       @log("discarded", name, revision)
       connection.send("OK revision={revision}\n")
     }
-    :surveys => list_surveys(edit connection, database.state())
+    :surveys => {
+      wait_for_earlier_changes()
+      list_surveys(edit connection, database.state())
+    }
     :cell(point) => explain_cell(edit connection, public_state(), point.cell())
     :least(corridor) => find_least(edit connection, public_state(), corridor)
     :route(corridor) => {
@@ -194,6 +197,12 @@ fn find_least(edit connection: Connection, state: State, corridor: Corridor) {
   connection.send(
     "OK revision={state.revision} surveyed={found.surveyed} unknown={found.unknown}\n"
   )
+}
+
+// A client whose write got no reply has to be shown how it ended. An empty change waits its turn,
+// and writes nothing. A full disk refuses even that, but the surveys can still be listed then.
+fn wait_for_earlier_changes() {
+  _ = save(state => state.revision) catch :not_saved {}
 }
 
 // Runs `apply` as one change, and returns the revision that it made once that's on disk.
