@@ -1,42 +1,45 @@
 # Notes
 
 ## Open questions
-SPEC.md leaves these to us. Each has the answer that the program gives today.
+The ticket on withdrawing leaves these to us. Each has the answer that the program gives today.
 
-- **When is a sounding superseded?** Cell by cell, when a survey of a later date and of the same or
-  better quality covers that cell and has a sounding in it. Age alone never removes one, and two
-  surveys of the same day both count.
-- **Does coverage without a sounding count?** No. It gives no depth, so it supersedes nothing, and
-  doesn't make a cell surveyed. A sparse survey therefore leaves unknown cells between its soundings.
-- **Does a sounding outside its survey's coverage count?** Yes, as a known point. But it supersedes
-  nothing, and doesn't make its cell surveyed.
-- **What are the cells?** Squares of 10 m on one flat grid. The server knows no map projections, so
-  all surveys and routes have to use the same one.
-- **Can a committed survey be withdrawn?** No, since that could deepen the water with no review. But
-  it means that a survey with a wrong offset stays until a later one supersedes it.
-- **Is a review compulsory, or a second person?** No. SPEC.md says that a reviewer *can* list what
-  gets deeper.
-- **Should queries need a token, or have a quota?** They don't. So anyone who can reach the server can
-  take all of its connections, or keep it busy with large `LEAST`s. Different addresses take turns at
-  the processor, but clients behind one tunnel share an address, and wait behind each other.
-- **Should a `LEAST` stop when its client closes the connection?** It runs to its end. The server
-  can't tell that from a client that has only finished sending, as `nc -N` has, and still wants its
-  answer.
-- **May a client send a whole load before it reads any reply?** Only up to a few hundred thousand
-  lines, so a large one needs many soundings on each. Otherwise the server would have to hold any
-  amount of input, or `COVER` and `SOUND` would have to go unanswered.
+- **Should a review list a cell that becomes unknown, but keeps a sounding?** Only if it gets deeper.
+  `LOST` is for a cell that's left with no sounding at all. So withdrawing a cell's only covering
+  survey isn't listed if a spot sounding that's as shallow remains. Queries do then say `UNKNOWN`.
+- **Should anything stop a poorer survey from taking a better one's place in two steps?** Nothing
+  does. `ERR poorer` refuses it as a replacement, but anyone with a token may withdraw the better
+  survey and commit the poorer one.
 
 ## Rules that must always hold
 1. Thinning never loses the shallowest sounding that still counts in a cell.
-2. A poorer survey never removes a shallow point that a better one found.
+2. A poorer survey never removes a shallow point that a better one found, and can't replace it.
 3. Water that nobody has surveyed is always reported as unknown.
 4. Depths convert exactly, in whole centimeters. Nothing is rounded.
 5. A corridor's answer leaves out no cell that the corridor touches.
-6. A review lists everywhere that the survey makes the water deeper, and a commit never deepens
-   water that its review wouldn't have listed.
-7. A survey counts whole or not at all, and a confirmed one is never lost.
+6. An accepted commit or withdrawal deepens, or leaves with no sounding, exactly the cells that its
+   review listed, whatever was saved in between.
+7. A survey counts whole or not at all, and a confirmed one is never lost. Once it's committed it may
+   become withdrawn, and is never altered or erased.
+8. Every depth and every gap is just what it would be if the withdrawn surveys had never been
+   committed.
+9. A withdrawal or a replacement happens whole or not at all, and lasts once it's confirmed.
 
 ## Other rules
+- A sounding is superseded cell by cell, when a survey of a later date and of the same or better
+  quality covers that cell and has a sounding in it. Age alone never removes one, and two surveys of
+  the same day both count.
+- Coverage without a sounding supersedes nothing, and doesn't make a cell surveyed. A sparse survey
+  therefore leaves unknown cells between its soundings.
+- A sounding outside its survey's coverage counts as a known point. But it supersedes nothing, and
+  doesn't make its cell surveyed.
+- The server knows no map projections, so all surveys and routes have to use the same one.
+- Neither a review nor a second person is compulsory.
+- Queries need no token and have no quota. Different addresses take turns at the processor, but
+  clients behind one tunnel share an address, and wait behind each other.
+- A `LEAST` runs to its end even if its client closes the connection, since one that has only
+  finished sending, as `nc -N` has, still wants its answer.
+- A client may send only a few hundred thousand lines before it reads any reply, so a large load
+  that's sent that way needs many soundings on each.
 - A cell that two legs of a route touch is listed, and counted, once for each leg.
 - A corridor has round ends, so a single waypoint gives a circle. It includes a cell if it touches
   even its edge, so a reported sounding may lie up to one cell's diagonal outside it.
@@ -52,5 +55,10 @@ SPEC.md leaves these to us. Each has the answer that the program gives today.
 - A connection has one cursor, which `ROUTE` or `REVIEW` replaces.
 - `SUBMIT` ends the load even if it's refused. A load that isn't submitted ends with its connection.
 - An unknown command, a blank line, a wrong token or ten silent minutes closes the connection.
-- Anyone with a token may review, commit or discard any pending survey, and the log says who changed
-  what.
+- Anyone with a token may review, commit or discard any pending survey, and withdraw or replace any
+  committed one. The log says who changed what. A replacement's commit is logged as a commit and a
+  withdrawal, under one revision.
+- A `BEGIN` with several faults gets the first of `exists`, `not_committed`, `poorer`, `loading` and
+  `future`.
+- Several replacements of one survey may be pending, and only one can be committed. A replacement can
+  be submitted though its survey was withdrawn during the load, and can then only be discarded.
