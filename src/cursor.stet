@@ -26,7 +26,7 @@ spec fn Cursor.owes_review(self, survey: Survey, cell: Cell) -> Bool {
 }
 
 pub fn Cursor.along(state: State, take corridor: Corridor) -> Cursor {
-  claim identical(result.snapshot.committed, state.committed)
+  claim identical(result.snapshot.ever_committed, state.ever_committed)
   claim every cell: Cell {
     if (old corridor).touches(cell) { result.owes(cell) }
   }
@@ -42,7 +42,7 @@ pub fn Cursor.of_review(
   // `cells` are those that the survey deepens in this state.
   proved require cells == review.deepened_cells(state, survey.value)
 
-  claim identical(result.snapshot.committed, state.committed)
+  claim identical(result.snapshot.ever_committed, state.ever_committed)
   claim every cell: Cell {
     result.owes_review((old survey).value, cell) == (old cells).has(cell)
   }

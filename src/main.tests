@@ -111,6 +111,7 @@ table refused_in_load(reason: Rejection) -> Str? {
   :too_large            => "LEAST 200 0 5 9000000 5"
   :exists               => "BEGIN waiting 2020-05-01 B 0"
   :not_pending          => "DISCARD bay"
+  :not_committed        => "WITHDRAW waiting 1"
   :stale                => "COMMIT waiting 0"
   :loading              => "BEGIN bay 2020-05-01 B 0"
   :no_cursor            => "FETCH 1"
@@ -537,6 +538,97 @@ test "when a survey is committed and discarded at once, only one happens" {
   })
 }
 
+// ## Withdrawing
+
+test "once a survey is withdrawn, what only it superseded counts, and what only it surveyed is unknown" {
+  with_server(() => {
+    commit("shoal 1990-05-01 C 0", ["SOUND 1 1 3 11 1 3"])
+    commit("bad 2020-05-01 B 0", ["COVER 0 0 30 10", "SOUND 2 2 9 12 2 9 22 2 9"])
+    commit("good 2010-05-01 B 0", ["COVER 10 0 20 10", "SOUND 13 3 7"])
+    expect send("ann", "WITHDRAW bad 6") == "OK revision=7"
+    expect send_anonymously("pilot", ["CELL 5 5", "CELL 15 5", "CELL 25 5", "LEAST 0 5 5 25 5"])
+      == [
+        "UNKNOWN 0 0 3.00 1.00 1.00 shoal 1990-05-01 C",
+        "COUNTS 3.00 1.00 1.00 shoal 1990-05-01 C spot",
+        "WITHDRAWN 9.00 2.00 2.00 bad 2020-05-01 B covered",
+        "OK revision=7",
+        "DEPTH 10 0 7.00 13.00 3.00 good 2010-05-01 B",
+        "COUNTS 7.00 13.00 3.00 good 2010-05-01 B covered",
+        "SUPERSEDED 3.00 11.00 1.00 shoal 1990-05-01 C spot by=good",
+        "WITHDRAWN 9.00 12.00 2.00 bad 2020-05-01 B covered",
+        "OK revision=7",
+        "UNKNOWN 20 0",
+        "WITHDRAWN 9.00 22.00 2.00 bad 2020-05-01 B covered",
+        "OK revision=7",
+        "SHALLOWEST 0 0 0 3.00 1.00 1.00 shoal 1990-05-01 C",
+        "OK revision=7 surveyed=1 unknown=2",
+      ]
+  })
+}
+
+test "only a committed survey can be withdrawn, whatever the revision, and its name stays taken" {
+  with_server(() => {
+    commit("gone 2020-05-01 B 0", ["SOUND 1 1 5"])
+    expect send("ann", "WITHDRAW gone 2") == "OK revision=3"
+    _ = submit("ann", "waiting 2020-05-01 B 0", ["SOUND 1 1 5"])
+    for name in ["gone", "waiting", "unheard-of"] {
+      for revision in [0, 4, 5] {
+        expect send("ann", "WITHDRAW {name} {revision}") == "ERR not_committed"
+      }
+    }
+
+    expect send_all("ann", [
+      "BEGIN gone 2020-05-01 B 0",
+      "COMMIT gone 4",
+      "DISCARD gone",
+      "SURVEYS",
+    ])
+      == [
+        "ERR exists",
+        "ERR not_pending",
+        "ERR not_pending",
+        "PENDING waiting 2020-05-01 B offset=0.00 revision=4",
+        "WITHDRAWN gone 2020-05-01 B offset=0.00 revision=3",
+        "OK revision=4",
+      ]
+  })
+}
+
+test "a withdrawal is stale after a commit or a withdrawal in one of its cells, and no other" {
+  with_server(() => {
+    commit("bar 2020-05-01 B 0", ["COVER 0 0 20 10", "SOUND 1 1 5"])
+    expect send_all("ann", ["WITHDRAW bar 1", "WITHDRAW bar 3"]) == ["ERR stale", "ERR stale"]
+    commit("same-cell 2020-05-01 B 0", ["SOUND 2 2 5"])
+    expect send_all("ann", ["WITHDRAW bar 3", "WITHDRAW same-cell 4", "WITHDRAW bar 4"])
+      == ["ERR stale", "OK revision=5", "ERR stale"]
+    commit("next-door 2020-05-01 B 0", ["COVER 0 0 20 10", "SOUND 12 2 5"])
+    expect send_all("ann", ["WITHDRAW next-door 7", "WITHDRAW bar 5"])
+      == ["OK revision=8", "OK revision=9"]
+  })
+}
+
+test "a commit can't remove a shallow point that a withdrawal brought back after its review" {
+  with_server(() => {
+    commit("wreck 1990-05-01 D 0", ["SOUND 1 1 3"])
+    commit("bad 2020-05-01 A1 0", ["COVER 0 0 10 10", "SOUND 2 2 9"])
+    _ = submit("ann", "new 2021-05-01 B 0", ["COVER 0 0 10 10", "SOUND 3 3 9"])
+    expect send_all("bo", ["REVIEW new", "WITHDRAW bad 5", "COMMIT new 5", "REVIEW new"])
+      == ["OK revision=5 deeper=0", "OK revision=6", "ERR stale", "OK revision=6 deeper=1"]
+  })
+}
+
+test "a cursor sees the withdrawals from before it was opened, and no later one" {
+  with_server(() => {
+    commit("bar 2020-05-01 B 0", ["COVER 0 0 10 10", "SOUND 1 1 7"])
+    commit("bay 2020-05-01 B 0", ["COVER 10 0 20 10", "SOUND 12 2 5"])
+    expect send("ann", "WITHDRAW bar 4") == "OK revision=5"
+    expect send("bo", "ROUTE 0 5 5 15 5") == "OK revision=5"
+    expect send("ann", "WITHDRAW bay 4") == "OK revision=6"
+    expect send_all("bo", ["FETCH 9"])
+      == ["UNKNOWN 0 0 0", "DEPTH 10 10 0 5.00 12.00 2.00 bay 2020-05-01 B", "OK end"]
+  })
+}
+
 // ## Corridors
 
 test "a route lists each cell's least depth, or that it's unknown" {
@@ -643,6 +735,7 @@ test "anyone may ask about depths, and everything else needs a sign-in" {
       "REVIEW bar",
       "COMMIT bar 1",
       "DISCARD bar",
+      "WITHDRAW bar 1",
       "SURVEYS",
     ] {
       expect send_anonymously("pilot", [request]) == ["ERR sign_in"]
@@ -665,11 +758,13 @@ test "the log says who changed what" {
     commit("bar 2020-05-01 B 0", ["SOUND 1 1 5"])
     _ = submit("ann", "bay 2020-05-01 B 0", ["SOUND 1 1 5"])
     expect send("ann", "DISCARD bay") == "OK revision=4"
+    expect send("ann", "WITHDRAW bar 4") == "OK revision=5"
     expect since.log_lines().filter(line => line.starts_with("revision")) == [
       "revision 1: staff submitted bar",
       "revision 2: staff committed bar",
       "revision 3: staff submitted bay",
       "revision 4: staff discarded bay",
+      "revision 5: staff withdrew bar",
     ]
   })
 }

@@ -17,6 +17,7 @@ pub type Request =
   | review(Name)
   | commit(name: Name, reviewed: Int)
   | discard(Name)
+  | withdraw(name: Name, reviewed: Int)
   | surveys
   | cell(Point)
   | least(Corridor)
@@ -49,6 +50,7 @@ pub fn parse(line: [u8]) -> Request {
     ["REVIEW", name] => :review(parse_name(name))
     ["COMMIT", name, revision] => :commit(parse_name(name), parse_revision(revision))
     ["DISCARD", name] => :discard(parse_name(name))
+    ["WITHDRAW", name, revision] => :withdraw(parse_name(name), parse_revision(revision))
     ["SURVEYS"] => :surveys
     ["CELL", east, north] => :cell(parse_point(east, north))
     ["LEAST", half_width, ..] => :least(parse_corridor(half_width, words[2..]))
@@ -61,7 +63,7 @@ pub fn parse(line: [u8]) -> Request {
 
 fn is_command(word: Str) -> Bool {
   word is "AUTH" | "BEGIN" | "COVER" | "SOUND" | "SUBMIT" | "ROLLBACK" | "REVIEW" | "COMMIT"
-    | "DISCARD" | "SURVEYS" | "CELL" | "LEAST" | "ROUTE" | "FETCH"
+    | "DISCARD" | "WITHDRAW" | "SURVEYS" | "CELL" | "LEAST" | "ROUTE" | "FETCH"
 }
 
 fn parse_name(word: Str) -> Name { Name.of(word) else fail Rejection.bad_name }

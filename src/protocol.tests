@@ -26,6 +26,9 @@ test "a malformed request is told what's wrong with it" {
     ("FETCH 10001", :bad_count),
     ("COMMIT bar", :arguments),
     ("COMMIT bar -1", :bad_revision),
+    ("WITHDRAW bar", :arguments),
+    ("WITHDRAW Bar 1", :bad_name),
+    ("WITHDRAW bar -1", :bad_revision),
   ] {
     expect rejection_of(line) == expected
   }

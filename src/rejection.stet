@@ -19,6 +19,7 @@ pub table Rejection | explanation: Str {
   future            | "the survey's date hasn't come yet"
   exists            | "a survey already has that name"
   not_pending       | "no survey of that name is waiting to be committed"
+  not_committed     | "no survey of that name is committed, or it has been withdrawn"
   stale             | "that revision is out of date for this survey, so REVIEW it"
   loading           | "a load is open, so SUBMIT or ROLLBACK first"
   no_load           | "no load is open, so BEGIN first"

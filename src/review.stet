@@ -109,7 +109,7 @@ proof fn has_least_of(state: State, cell: Cell, verdict: Verdict, findings: [Fin
   claim judge(findings).least()?.sounding.depth == verdict.least()?.sounding.depth
 
   prove every name: Name {
-    if state.committed.row(name) is some(entry) and entry.survey.surveys(cell) {
+    if state.committed(name) is some(entry) and entry.survey.surveys(cell) {
       supersession.finding_in(entry.survey.value, cell) is some(finding)
         and state.has_found(finding, cell)
         and findings.has(finding)

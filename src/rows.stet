@@ -35,8 +35,14 @@ pub fn finding_rows(findings: [Finding]) -> List<Text> {
   List.filled_by(findings.size, at => finding_row(findings[at], successors[at]))
 }
 
+pub fn withdrawn_row(finding: Finding) -> Text { "WITHDRAWN {finding_and_coverage(finding)}\n" }
+
+fn finding_and_coverage(finding: Finding) -> Text {
+  "{finding_text(finding)} {if finding.is_covered { "covered" } else { "spot" }}"
+}
+
 fn finding_row(finding: Finding, superseded_by: Name?) -> Text {
-  text = "{finding_text(finding)} {if finding.is_covered { "covered" } else { "spot" }}"
+  text = finding_and_coverage(finding)
   match superseded_by {
     some(name) => "SUPERSEDED {text} by={name}\n"
     none => "COUNTS {text}\n"

@@ -60,10 +60,15 @@ pub type State {
   pub readonly revision: Int = 0,
   // Surveys that have been submitted, and don't count yet.
   pub readonly pending: store.Table<Name, Entry> = store.Table(),
-  pub readonly committed: store.Table<Name, Entry, store.InMemory, EntryIndexes> = store.Table(),
+  // A survey stays here when it's withdrawn. Moving it would mean writing all of it again, and one
+  // change can't write two of the largest.
+  pub readonly ever_committed: store.Table<Name, Entry, store.InMemory, EntryIndexes> =
+    store.Table(),
+  // Those that no longer count, each with the revision that withdrew it.
+  pub readonly withdrawals: store.Table<Name, Int> = store.Table(),
 }
 
-pub State is store.Tables
+pub State is store.Tables { ever_committed as "committed" }
 
 pub const database = saved_state.Database<State>.new()
 
@@ -71,9 +76,13 @@ pub fn State.new() -> State { State {} }
 
 pub State is saved_state.Stored {
   fn rules(before: State, after: State, edit tx: saved_state.Tx) {
-    are_fixed = after.committed.all_old_rows(before.committed, _ => false)
-    kept_are_fixed = tx.keeps_rule("a committed survey is never changed or removed", are_fixed)
+    are_fixed = after.ever_committed.all_old_rows(before.ever_committed, _ => false)
+    kept_are_fixed = tx.keeps_rule("a committed survey is never altered or erased", are_fixed)
     proved require kept_are_fixed
+
+    are_final = after.withdrawals.all_old_rows(before.withdrawals, _ => false)
+    kept_are_final = tx.keeps_rule("a withdrawal is never undone", are_final)
+    proved require kept_are_final
 
     if not tx.skips_proof {
       proved require after.follows(before)
@@ -85,9 +94,9 @@ pub State is saved_state.Stored {
 // saw: no committed survey has gone, and whatever has been saved since has a later revision.
 pub spec fn State.follows(self, earlier: State) -> Bool {
   earlier.revision <= @revision and every name: Name {
-    (identical(@committed.row(name), earlier.committed.row(name))
-        or (earlier.committed.row(name) is none
-          and @committed.row(name) is some(added)
+    (identical(@ever_committed.row(name), earlier.ever_committed.row(name))
+        or (earlier.ever_committed.row(name) is none
+          and @ever_committed.row(name) is some(added)
           and added.revision > earlier.revision))
       and if @pending.row(name) is some(waiting) and waiting.revision <= earlier.revision {
         identical(@pending.row(name), earlier.pending.row(name))
@@ -103,24 +112,30 @@ pub proof fn follows_through(first: State, second: State, third: State) {
 
 // ## Reading
 
+// The survey of that name, if it has been committed and not withdrawn.
+pub spec fn State.committed(self, name: Name) -> Entry? {
+  entry = try @ever_committed.row(name)
+  if @withdrawals.row(entry.survey.header.name) is none { entry } else { none }
+}
+
 // Whether this is what a committed survey found in the cell.
 pub spec fn State.has_found(self, finding: Finding, cell: Cell) -> Bool {
   any name: Name {
-    @committed.row(name) is some(entry) and is_from(finding, entry.survey.value, cell)
+    @committed(name) is some(entry) and is_from(finding, entry.survey.value, cell)
   }
 }
 
 // Whether a committed survey both covers the cell and has a sounding in it.
 pub spec fn State.is_surveyed(self, cell: Cell) -> Bool {
   any name: Name {
-    @committed.row(name) is some(entry) and entry.survey.surveys(cell)
+    @committed(name) is some(entry) and entry.survey.surveys(cell)
   }
 }
 
 // A finding counts unless a later committed survey, which is at least as good, surveys its cell.
 pub spec fn State.counts(self, finding: Finding, cell: Cell) -> Bool {
   @has_found(finding, cell) and every name: Name {
-    if @committed.row(name) is some(entry) and entry.survey.surveys(cell) {
+    if @committed(name) is some(entry) and entry.survey.surveys(cell) {
       entry.survey.header.date <= finding.survey.date
         or entry.survey.header.quality.rank < finding.survey.quality.rank
     }
@@ -143,15 +158,29 @@ pub spec fn State.agrees_with(self, verdict: Verdict, cell: Cell) -> Bool {
 pub fn State.findings(self, cell: Cell) -> List<Finding> {
   // The index hides no committed survey, and nothing else is found.
   claim every name: Name {
-    if @committed.row(name) is some(entry) and entry.survey.soundings.has(cell) {
+    if @committed(name) is some(entry) and entry.survey.soundings.has(cell) {
       any finding in result { is_from(finding, entry.survey.value, cell) }
     }
   }
 
   claim every finding: Finding { result.has(finding) == @has_found(finding, cell) }
 
-  nearby = @committed.all_with_key(it => it.tile, tile_of(cell)).values()
-  nearby.filter_map(entry => supersession.finding_in(entry.survey.value, cell))
+  @entries_near(cell).filter_map(entry => {
+    finding = try supersession.finding_in(entry.survey.value, cell)
+    if @withdrawals.has(finding.survey.name) { none } else { finding }
+  })
+}
+
+// Returns what each withdrawn survey found in the cell, in the order of their names.
+pub fn State.withdrawn_findings(self, cell: Cell) -> List<Finding> {
+  @entries_near(cell).filter_map(entry => {
+    finding = try supersession.finding_in(entry.survey.value, cell)
+    if @withdrawals.has(finding.survey.name) { finding } else { none }
+  })
+}
+
+fn State.entries_near(self, cell: Cell) -> List<Entry> {
+  @ever_committed.all_with_key(it => it.tile, tile_of(cell)).values()
 }
 
 pub fn State.verdict(self, cell: Cell) -> Verdict {
@@ -161,35 +190,54 @@ pub fn State.verdict(self, cell: Cell) -> Verdict {
 }
 
 // The result shares its committed surveys with this state, so it takes hardly any memory.
-pub fn State.without_pending(self) -> State {
-  State { revision: @revision, committed: copy @committed }
-}
+pub fn State.without_pending(self) -> State { State { ..copy self, pending: store.Table() } }
 
 pub fn State.pending_entry(self, name: Name) -> Entry {
   @pending.get(name) else fail Rejection.not_pending
 }
 
-pub fn State.check_name_is_free(self, name: Name) {
-  if @pending.has(name) or @committed.has(name) { fail Rejection.exists }
+pub fn State.committed_entry(self, name: Name) -> Entry {
+  if @withdrawals.has(name) { fail Rejection.not_committed }
+  @ever_committed.get(name) else fail Rejection.not_committed
 }
 
-// Whether a review at that revision was of this very survey, and nothing that the survey overlaps
-// has been committed since.
-pub spec fn State.may_commit(self, name: Name, reviewed: Int) -> Bool {
-  @pending.row(name) is some(waiting)
-    and waiting.revision <= reviewed <= @revision
-    and every other: Name {
-      if @committed.row(other) is some(since) and since.revision > reviewed {
-        every cell, _ in since.survey.soundings { not waiting.survey.soundings.has(cell) }
-      }
+pub fn State.check_name_is_free(self, name: Name) {
+  if @pending.has(name) or @ever_committed.has(name) { fail Rejection.exists }
+}
+
+// Whether a review at that revision was of this very entry, and nothing that its survey overlaps
+// has been committed or withdrawn since.
+pub spec fn State.is_unchanged_since(self, entry: Entry, reviewed: Int) -> Bool {
+  entry.revision <= reviewed <= @revision and every name: Name {
+    if @ever_committed.row(name) is some(other)
+        and (other.revision > reviewed
+          or (@withdrawals.row(other.survey.header.name) is some(at) and at > reviewed)) {
+      every cell, _ in other.survey.soundings { not entry.survey.soundings.has(cell) }
     }
+  }
+}
+
+pub spec fn State.may_commit(self, name: Name, reviewed: Int) -> Bool {
+  @pending.row(name) is some(waiting) and @is_unchanged_since(waiting, reviewed)
+}
+
+pub spec fn State.may_withdraw(self, name: Name, reviewed: Int) -> Bool {
+  @ever_committed.row(name) is some(entry)
+    and @withdrawals.row(name) is none
+    and @is_unchanged_since(entry, reviewed)
 }
 
 // Whether a review at that revision was of this very survey, and would list the same cells now.
 fn State.is_review_current(self, entry: Entry, reviewed: Int) -> Bool {
-  entry.revision <= reviewed <= @revision and not @committed.all().values().any(other => {
-    other.revision > reviewed and other.survey.overlaps(entry.survey.value)
+  entry.revision <= reviewed <= @revision and not @ever_committed.all().values().any(other => {
+    @has_changed_since(other, reviewed) and other.survey.overlaps(entry.survey.value)
   })
+}
+
+// Whether it was committed or withdrawn after that revision.
+fn State.has_changed_since(self, entry: Entry, revision: Int) -> Bool {
+  entry.revision > revision
+    or (@withdrawals.get(entry.survey.header.name) is some(at) and at > revision)
 }
 
 // ## Changes, which each return the new revision
@@ -198,7 +246,8 @@ pub fn State.submit(edit self, survey: Frozen<Survey>) -> Int {
   spec name = survey.header.name
 
   // Only a name that's taken is refused.
-  claim fails == ((old @pending).row(name) is not none or (old @committed).row(name) is not none)
+  claim fails
+    == ((old @pending).row(name) is not none or (old @ever_committed).row(name) is not none)
 
   // The whole survey is pending, under the new revision, and nothing else changes.
   claim if succeeds {
@@ -207,7 +256,7 @@ pub fn State.submit(edit self, survey: Frozen<Survey>) -> Int {
       and @pending.differs_only_at(old @pending, name)
   }
 
-  claim identical(@committed, old @committed)
+  claim identical(@ever_committed, old @ever_committed)
 
   @check_name_is_free(survey.header.name)
   @revision += 1
@@ -224,7 +273,7 @@ pub fn State.commit(edit self, name: Name, reviewed: Int) -> Int {
   if not @is_review_current(entry, reviewed) { fail Rejection.stale }
   @revision += 1
   @pending.remove(name)
-  @committed.insert(name, Entry { survey: entry.survey, revision: @revision })
+  @ever_committed.insert(name, Entry { survey: entry.survey, revision: @revision })
   @revision
 }
 
@@ -233,13 +282,33 @@ pub fn State.commit(edit self, name: Name, reviewed: Int) -> Int {
 pub spec fn State.is_commit_of(self, before: State, name: Name) -> Bool {
   @revision == before.revision + 1
     and before.pending.row(name) is some(waiting)
-    and before.committed.row(name) is none
+    and before.ever_committed.row(name) is none
     and @pending.row(name) is none
-    and @committed.row(name) is some(saved)
+    and @ever_committed.row(name) is some(saved)
     and identical(saved.survey, waiting.survey)
     and saved.revision == @revision
     and @pending.differs_only_at(before.pending, name)
-    and @committed.differs_only_at(before.committed, name)
+    and @ever_committed.differs_only_at(before.ever_committed, name)
+}
+
+// `reviewed` is the revision at which the caller reviewed the withdrawal.
+pub fn State.withdraw(edit self, name: Name, reviewed: Int) -> Int {
+  claim succeeds == (old self).may_withdraw(name, reviewed)
+  claim if succeeds { @is_withdrawal_of(old self, name) and result == @revision }
+
+  if not @is_review_current(@committed_entry(name), reviewed) { fail Rejection.stale }
+  @revision += 1
+  @withdrawals.insert(name, @revision)
+  @revision
+}
+
+// The survey has been withdrawn, under the new revision, and nothing else has changed.
+pub spec fn State.is_withdrawal_of(self, before: State, name: Name) -> Bool {
+  @revision == before.revision + 1
+    and @withdrawals.row(name) == @revision
+    and @withdrawals.differs_only_at(before.withdrawals, name)
+    and identical(@ever_committed, before.ever_committed)
+    and identical(@pending, before.pending)
 }
 
 pub fn State.discard(edit self, name: Name) -> Int {
@@ -250,7 +319,7 @@ pub fn State.discard(edit self, name: Name) -> Int {
       and @pending.differs_only_at(old @pending, name)
   }
 
-  claim identical(@committed, old @committed)
+  claim identical(@ever_committed, old @ever_committed)
 
   if not @pending.has(name) { fail Rejection.not_pending }
   @revision += 1

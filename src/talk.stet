@@ -17,7 +17,7 @@ import ./protocol { Request, RowCount }
 import ./rejection { Rejection }
 import ./review
 import ./rows
-import ./state { database, State }
+import ./state { database, Entry, State }
 import ./summary
 import ./survey { Name }
 
@@ -118,6 +118,11 @@ fn Session.respond(
       @log("discarded", name, revision)
       connection.send("OK revision={revision}\n")
     }
+    :withdraw(name, reviewed) => {
+      revision = save(state => state.withdraw(name, reviewed))
+      @log("withdrew", name, revision)
+      connection.send("OK revision={revision}\n")
+    }
     :surveys => {
       wait_for_earlier_changes()
       list_surveys(edit connection, database.state())
@@ -173,9 +178,17 @@ fn Session.fetch(edit self, edit connection: Connection, count: RowCount) {
 }
 
 fn list_surveys(edit connection: Connection, state: State) {
-  for row in state.committed.all() { connection.send(rows.survey_row("COMMITTED", row.value())) }
+  entries = state.ever_committed.all().to_list()
+  for (name, entry) in entries {
+    if not state.withdrawals.has(name) { connection.send(rows.survey_row("COMMITTED", entry)) }
+  }
 
   for row in state.pending.all() { connection.send(rows.survey_row("PENDING", row.value())) }
+
+  for (name, entry) in entries {
+    revision = state.withdrawals.get(name) else continue
+    connection.send(rows.survey_row("WITHDRAWN", Entry { ..entry, revision }))
+  }
 
   connection.send("OK revision={state.revision}\n")
 }
@@ -185,6 +198,8 @@ fn explain_cell(edit connection: Connection, state: State, cell: Cell) {
 
   connection.send(rows.cell_row(cell, state.verdict(cell)))
   for row in rows.finding_rows(state.findings(cell)) { connection.send(row) }
+
+  for finding in state.withdrawn_findings(cell) { connection.send(rows.withdrawn_row(finding)) }
 
   connection.send("OK revision={state.revision}\n")
 }
