@@ -2,10 +2,10 @@
 // as it was when the cursor was opened.
 import ./corridor { Corridor, Scan }
 import ./grid { Cell }
-import ./review
+import ./review { Change }
 import ./rows
 import ./state { State }
-import ./survey { Name, Survey }
+import ./survey { Name }
 
 pub type Cursor { snapshot: Frozen<State>, source: Source }
   // A client may keep it for ever, so its snapshot mustn't keep a survey that can be discarded.
@@ -13,20 +13,21 @@ pub type Cursor { snapshot: Frozen<State>, source: Source }
 
 type Source = route(Scan) | review(Review)
 
-data Review { survey: Frozen<Survey>, cells: List<Cell>, fetched: Size = 0 }
+data Review { change: Change, cells: List<Cell>, fetched: Size = 0 }
 
 // Whether it's a route's cursor, and still has to give a row for this cell.
 spec fn Cursor.owes(self, cell: Cell) -> Bool { @source is :route(scan) and scan.owes(cell) }
 
-// Whether it's a review's cursor of this survey, and still has to give a row for this cell.
-spec fn Cursor.owes_review(self, survey: Survey, cell: Cell) -> Bool {
+// Whether it's a review's cursor of this change, and still has to give a row for this cell.
+spec fn Cursor.owes_review(self, change: Change, cell: Cell) -> Bool {
   @source is :review(list)
-    and identical(list.survey.value, survey)
+    and identical(list.change, change)
     and any at in list.fetched..list.cells.size { list.cells[at] == cell }
 }
 
 pub fn Cursor.along(state: State, take corridor: Corridor) -> Cursor {
   claim identical(result.snapshot.ever_committed, state.ever_committed)
+  claim identical(result.snapshot.withdrawals, state.withdrawals)
   claim every cell: Cell {
     if (old corridor).touches(cell) { result.owes(cell) }
   }
@@ -34,20 +35,17 @@ pub fn Cursor.along(state: State, take corridor: Corridor) -> Cursor {
   Cursor { snapshot: Frozen.of(state.without_pending()), source: :route(Scan(corridor)) }
 }
 
-pub fn Cursor.of_review(
-  state: State,
-  take survey: Frozen<Survey>,
-  take cells: List<Cell>,
-) -> Cursor {
-  // `cells` are those that the survey deepens in this state.
-  proved require cells == review.deepened_cells(state, survey.value)
+pub fn Cursor.of_review(state: State, take change: Change, take cells: List<Cell>) -> Cursor {
+  // `cells` are those that the change deepens in this state.
+  proved require cells == review.deepened_cells(state, change)
 
   claim identical(result.snapshot.ever_committed, state.ever_committed)
+  claim identical(result.snapshot.withdrawals, state.withdrawals)
   claim every cell: Cell {
-    result.owes_review((old survey).value, cell) == (old cells).has(cell)
+    result.owes_review(old change, cell) == (old cells).has(cell)
   }
 
-  Cursor { snapshot: Frozen.of(state.without_pending()), source: :review(Review { survey, cells }) }
+  Cursor { snapshot: Frozen.of(state.without_pending()), source: :review(Review { change, cells }) }
 }
 
 pub fn Cursor.next_row(edit self) -> Text? {
@@ -69,18 +67,18 @@ pub fn Cursor.next_row(edit self) -> Text? {
   claim identical(@snapshot, old @snapshot)
 
   // A review's row gives what it found of the cell that it names, which is the next on its list.
-  claim before rows.deeper_row(cell, deepening) {
+  claim before rows.review_row(cell, deepening) {
     old @source is :review(list)
       and list.cells.get(list.fetched) == cell
-      and review.deepening_at((old @snapshot).value, list.survey.value, cell) == deepening
+      and review.deepening_at((old @snapshot).value, list.change, cell) == deepening
   }
 
   // **Reviews.** A review's cursor doesn't end until it has given a row for each of its cells.
-  claim every survey: Survey, cell: Cell {
-    if (old self).owes_review(survey, cell) {
+  claim every change: Change, cell: Cell {
+    if (old self).owes_review(change, cell) {
       result is some(row)
-        and (@owes_review(survey, cell)
-          or any rows.deeper_row(shown, _) returned written { shown == cell and written == row })
+        and (@owes_review(change, cell)
+          or any rows.review_row(shown, _) returned written { shown == cell and written == row })
     }
   }
 
@@ -92,9 +90,9 @@ pub fn Cursor.next_row(edit self) -> Text? {
     :review(list) => {
       cell = try list.cells.get(list.fetched)
       list.fetched += 1
-      deepening = review.deepening_at(@snapshot.value, list.survey.value, cell)
+      deepening = review.deepening_at(@snapshot.value, list.change, cell)
         else panic("the snapshot hasn't changed")
-      rows.deeper_row(cell, deepening)
+      rows.review_row(cell, deepening)
     }
   }
 }

@@ -572,6 +572,7 @@ test "only a committed survey can be withdrawn, whatever the revision, and its n
     expect send("ann", "WITHDRAW gone 2") == "OK revision=3"
     _ = submit("ann", "waiting 2020-05-01 B 0", ["SOUND 1 1 5"])
     for name in ["gone", "waiting", "unheard-of"] {
+      expect send("ann", "REVIEW WITHOUT {name}") == "ERR not_committed"
       for revision in [0, 4, 5] {
         expect send("ann", "WITHDRAW {name} {revision}") == "ERR not_committed"
       }
@@ -626,6 +627,39 @@ test "a cursor sees the withdrawals from before it was opened, and no later one"
     expect send("ann", "WITHDRAW bay 4") == "OK revision=6"
     expect send_all("bo", ["FETCH 9"])
       == ["UNKNOWN 0 0 0", "DEPTH 10 10 0 5.00 12.00 2.00 bay 2020-05-01 B", "OK end"]
+  })
+}
+
+test "a withdrawal's review lists the cells that get deeper or lose their sounding, in one order" {
+  with_server(() => {
+    commit("old 1990-05-01 C 0", ["SOUND 1 11 6 11 1 7 21 1 5 31 1 2"])
+    soundings = "SOUND 32 2 5 22 2 5 12 12 5 12 2 5 2 12 5 2 2 5"
+    commit("bad 2020-05-01 B 0", ["COVER 0 0 40 20", soundings])
+    expect send_all("bo", ["REVIEW WITHOUT bad", "FETCH 1"])
+      == ["OK revision=4 deeper=2 lost=2", "LOST 0 0 5.00 2.00 2.00 bad 2020-05-01 B", "OK more"]
+
+    // The cursor keeps its rows, whatever is withdrawn meanwhile.
+    expect send_all("ann", ["WITHDRAW bad 4", "WITHDRAW old 5"])
+      == ["OK revision=5", "OK revision=6"]
+    expect send_all("bo", ["FETCH 9"]) == [
+      "DEEPER 0 10 5.00 2.00 12.00 bad 2020-05-01 B 6.00 1.00 11.00 old 1990-05-01 C",
+      "DEEPER 10 0 5.00 12.00 2.00 bad 2020-05-01 B 7.00 11.00 1.00 old 1990-05-01 C",
+      "LOST 10 10 5.00 12.00 12.00 bad 2020-05-01 B",
+      "OK end",
+    ]
+  })
+}
+
+test "a cell that becomes unknown but keeps as shallow a sounding isn't listed" {
+  with_server(() => {
+    commit("report 2021-05-01 D 0", ["SOUND 1 1 2"])
+    commit("bad 2020-05-01 B 0", ["COVER 0 0 10 10", "SOUND 2 2 9"])
+    expect send_all("bo", ["REVIEW WITHOUT bad", "FETCH 9", "WITHDRAW bad 4", "CELL 5 5"])[..4] == [
+      "OK revision=4 deeper=0 lost=0",
+      "OK end",
+      "OK revision=5",
+      "UNKNOWN 0 0 2.00 1.00 1.00 report 2021-05-01 D",
+    ]
   })
 }
 
@@ -733,6 +767,7 @@ test "anyone may ask about depths, and everything else needs a sign-in" {
       "SUBMIT",
       "ROLLBACK",
       "REVIEW bar",
+      "REVIEW WITHOUT bar",
       "COMMIT bar 1",
       "DISCARD bar",
       "WITHDRAW bar 1",

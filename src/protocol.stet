@@ -3,6 +3,7 @@ import time
 import ./corridor { Corridor, HalfWidth }
 import ./grid { Block, Coordinate, Meters, Point }
 import ./rejection { Rejection }
+import ./review { Proposal }
 import ./survey { Header, Name, Quality, Reading }
 
 pub type RowCount = Int where 1 <= it <= 10_000
@@ -14,7 +15,7 @@ pub type Request =
   | sound(List<(Point, Reading)>)
   | submit
   | rollback
-  | review(Name)
+  | review(Proposal)
   | commit(name: Name, reviewed: Int)
   | discard(Name)
   | withdraw(name: Name, reviewed: Int)
@@ -47,7 +48,8 @@ pub fn parse(line: [u8]) -> Request {
     ["SOUND", _, ..] => :sound(parse_soundings(words[1..]))
     ["SUBMIT"] => :submit
     ["ROLLBACK"] => :rollback
-    ["REVIEW", name] => :review(parse_name(name))
+    ["REVIEW", name] => :review(:commit(parse_name(name)))
+    ["REVIEW", "WITHOUT", name] => :review(:withdraw(parse_name(name)))
     ["COMMIT", name, revision] => :commit(parse_name(name), parse_revision(revision))
     ["DISCARD", name] => :discard(parse_name(name))
     ["WITHDRAW", name, revision] => :withdraw(parse_name(name), parse_revision(revision))

@@ -26,6 +26,9 @@ test "a malformed request is told what's wrong with it" {
     ("FETCH 10001", :bad_count),
     ("COMMIT bar", :arguments),
     ("COMMIT bar -1", :bad_revision),
+    ("REVIEW WITHOUT", :bad_name),
+    ("REVIEW without bar", :arguments),
+    ("REVIEW WITHOUT Bar", :bad_name),
     ("WITHDRAW bar", :arguments),
     ("WITHDRAW Bar 1", :bad_name),
     ("WITHDRAW bar -1", :bad_revision),

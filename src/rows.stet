@@ -59,8 +59,12 @@ pub fn shallowest_row(shallowest: Shallowest) -> Text {
   "SHALLOWEST {passing_text(shallowest.passing)} {finding_text(shallowest.finding)}\n"
 }
 
-pub fn deeper_row(cell: Cell, deepening: Deepening) -> Text {
-  "DEEPER {cell_text(cell)} {finding_text(deepening.before)} {finding_text(deepening.after)}\n"
+pub fn review_row(cell: Cell, deepening: Deepening) -> Text {
+  before = finding_text(deepening.before)
+  match deepening.after {
+    some(after) => "DEEPER {cell_text(cell)} {before} {finding_text(after)}\n"
+    none => "LOST {cell_text(cell)} {before}\n"
+  }
 }
 
 fn verdict_row(place: Str, verdict: Verdict) -> Text {

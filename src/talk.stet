@@ -15,7 +15,7 @@ import ./grid { Cell }
 import ./load { Load }
 import ./protocol { Request, RowCount }
 import ./rejection { Rejection }
-import ./review
+import ./review { Proposal }
 import ./rows
 import ./state { database, Entry, State }
 import ./summary
@@ -107,7 +107,7 @@ fn Session.respond(
       @load.roll_back()
       connection.send("OK\n")
     }
-    :review(name) => @open_review(edit connection, name)
+    :review(proposal) => @open_review(edit connection, proposal)
     :commit(name, reviewed) => {
       revision = save(state => state.commit(name, reviewed))
       @log("committed", name, revision)
@@ -146,18 +146,26 @@ fn Session.log(self, action: Literal, name: Name, revision: Int) {
   Log.line("revision {revision}: {user} {action} {name}")
 }
 
-fn Session.open_review(edit self, edit connection: Connection, name: Name) {
+fn Session.open_review(edit self, edit connection: Connection, proposal: Proposal) {
   // The revision that's sent has to be the one that was reviewed, though others may commit
   // meanwhile.
   claim saved_state.Database.state.calls.size <= 1
 
   snapshot = database.state()
-  survey = snapshot.pending_entry(name).survey
+  change = review.change_for(snapshot.value, proposal)
   connection.flush()
-  cells = cores.compute(() => review.deepened_cells(snapshot.value, survey.value))
+  cells = cores.compute(() => review.deepened_cells(snapshot.value, change))
     else fail listener.EndReason.aborted
-  connection.send("OK revision={snapshot.revision} deeper={cells.size}\n")
-  @cursor = Cursor.of_review(snapshot, survey, cells)
+  counts = if change.removed is none {
+    "deeper={cells.size}"
+  } else {
+    lost = cores.compute(() => review.count_lost(snapshot.value, change, cells))
+      else fail listener.EndReason.aborted
+    "deeper={cells.size - lost} lost={lost}"
+  }
+
+  connection.send("OK revision={snapshot.revision} {counts}\n")
+  @cursor = Cursor.of_review(snapshot, change, cells)
 }
 
 fn Session.fetch(edit self, edit connection: Connection, count: RowCount) {
