@@ -1,22 +1,22 @@
 // The transaction in which one connection loads a survey. Nothing is saved until it's submitted.
 import time
 import ./rejection { Rejection }
-import ./survey { Header, Survey }
+import ./survey { Header, Name, Survey }
 
 // How far the first time zone to begin a day is ahead of UTC.
 const earliest_time_zone = 14h
 
 pub type Load = closed | open(Survey) | spoiled
 
-pub fn Load.begin(edit self, header: Header, now: Moment) {
+pub fn Load.begin(edit self, header: Header, replaces: Name?, now: Moment) {
   // The survey has the date, quality and offset that were given, and nothing from an earlier load.
-  claim if succeeds { self is :open(survey) and survey.is_blank(header) }
+  claim if succeeds { self is :open(survey) and survey.is_blank(header, replaces) }
 
   if self is not :closed { fail Rejection.loading }
 
   // A survey with a mistyped year would supersede every true one until then.
   if header.date > time.date(now + earliest_time_zone) { fail Rejection.future }
-  self = :open(Survey(header))
+  self = :open(Survey(header, replaces))
 }
 
 pub fn Load.survey(edit self) -> edit Survey fails Rejection {

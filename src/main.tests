@@ -92,8 +92,8 @@ test "a load that's rolled back or cut off leaves nothing" {
   })
 }
 
-// A request that's refused for this reason during a load, when "waiting" is a pending survey. Every
-// reason has to be listed, so that a new one is tried too.
+// A request that's refused for this reason during a load, when "chart" is a committed survey and
+// "waiting" is a pending one. Every reason has to be listed, so that a new one is tried too.
 table refused_in_load(reason: Rejection) -> Str? {
   :command              => "SUOND 2 2 4"
   :arguments            => "SOUND 2 2 4 3 3"
@@ -112,6 +112,7 @@ table refused_in_load(reason: Rejection) -> Str? {
   :exists               => "BEGIN waiting 2020-05-01 B 0"
   :not_pending          => "DISCARD bay"
   :not_committed        => "WITHDRAW waiting 1"
+  :poorer               => "BEGIN bay 2020-05-01 C 0 REPLACES chart"
   :stale                => "COMMIT waiting 0"
   :loading              => "BEGIN bay 2020-05-01 B 0"
   :no_cursor            => "FETCH 1"
@@ -125,6 +126,7 @@ table refused_in_load(reason: Rejection) -> Str? {
 
 test "a refused request spoils the load, whatever the reason" {
   with_server(() => {
+    commit("chart 2020-05-01 B 0", ["SOUND 1 1 5"])
     _ = submit("bo", "waiting 2020-05-01 B 0", ["SOUND 1 1 5"])
     for reason in Rejection.all {
       request = refused_in_load(reason) else continue
@@ -132,8 +134,11 @@ test "a refused request spoils the load, whatever the reason" {
       replies = send_all(reason.name, [request, "SOUND 3 3 6", "COVER 0 0 10 10", "SUBMIT"])
       later = if reason is :command | :denied { 0 } else { 3 }
       expect replies == ["ERR {reason.name}"] + List.filled(later, Text("ERR spoiled"))
-      expect send("bo", "SURVEYS")
-        == "PENDING waiting 2020-05-01 B offset=0.00 revision=1\nOK revision=1"
+      expect send_all("bo", ["SURVEYS"]) == [
+        "COMMITTED chart 2020-05-01 B offset=0.00 revision=2",
+        "PENDING waiting 2020-05-01 B offset=0.00 revision=3",
+        "OK revision=3",
+      ]
     }
   })
 }
@@ -663,6 +668,107 @@ test "a cell that becomes unknown but keeps as shallow a sounding isn't listed" 
   })
 }
 
+// ## Replacing
+
+test "a replacement may be of any date, but no poorer, and only of a committed survey" {
+  with_server(() => {
+    commit("bad 2020-05-01 B 0", ["SOUND 1 1 5"])
+    _ = submit("ann", "waiting 2020-05-01 B 0", ["SOUND 1 1 5"])
+    for (header, replies) in [
+      ("fix 1990-05-01 B 0 REPLACES bad", ["OK", "OK"]),
+      ("fix 2021-05-01 A2 0 REPLACES bad", ["OK", "OK"]),
+      ("fix 2021-05-01 C 0 REPLACES bad", ["ERR poorer", "ERR no_load"]),
+      ("fix 2021-05-01 C 0 REPLACES waiting", ["ERR not_committed", "ERR no_load"]),
+      ("fix 2021-05-01 B 0 REPLACES fix", ["ERR not_committed", "ERR no_load"]),
+      ("bad 2021-05-01 C 0 REPLACES bad", ["ERR exists", "ERR no_load"]),
+      ("fix 2031-05-01 B 0 REPLACES bad", ["ERR future", "ERR no_load"]),
+    ] {
+      expect send_all("ann", ["BEGIN {header}", "ROLLBACK"]).join(",") == replies.join(",")
+    }
+  })
+}
+
+test "a survey counts until its replacement is committed, and withdrawing that doesn't bring it back" {
+  with_server(() => {
+    commit("bad 2020-05-01 B 0", ["SOUND 1 1 2"])
+    _ = submit("ann", "fix 1990-05-01 B 0 REPLACES bad", ["SOUND 2 2 6"])
+    expect send("ann", "DISCARD fix") == "OK revision=4"
+    _ = submit("ann", "fix 1990-05-01 B 0 REPLACES bad", ["SOUND 2 2 7"])
+    expect send_all("bo", ["LEAST 0 5 5", "COMMIT fix 5", "LEAST 0 5 5", "WITHDRAW fix 6"]) == [
+      "SHALLOWEST 0 0 0 2.00 1.00 1.00 bad 2020-05-01 B",
+      "OK revision=5 surveyed=0 unknown=1",
+      "OK revision=6",
+      "SHALLOWEST 0 0 0 7.00 2.00 2.00 fix 1990-05-01 B",
+      "OK revision=6 surveyed=0 unknown=1",
+      "OK revision=7",
+    ]
+
+    expect send_all("bo", ["CELL 5 5", "SURVEYS"]) == [
+      "UNKNOWN 0 0",
+      "WITHDRAWN 2.00 1.00 1.00 bad 2020-05-01 B spot",
+      "WITHDRAWN 7.00 2.00 2.00 fix 1990-05-01 B spot",
+      "OK revision=7",
+      "WITHDRAWN bad 2020-05-01 B offset=0.00 revision=6",
+      "WITHDRAWN fix 1990-05-01 B offset=0.00 revision=7 replaces=bad",
+      "OK revision=7",
+    ]
+  })
+}
+
+test "a replacement stays pending if its survey is withdrawn, during its load or after" {
+  with_server(() => {
+    commit("bad 2020-05-01 B 0", ["SOUND 1 1 2"])
+    _ = submit("ann", "early 2020-05-01 B 0 REPLACES bad", ["SOUND 2 2 6"])
+    load("ann", "late 2020-05-01 B 0 REPLACES bad", ["SOUND 2 2 6"])
+    expect send("bo", "WITHDRAW bad 3") == "OK revision=4"
+    expect send("ann", "SUBMIT") == "OK revision=5 covered=0 sounded=1 surveyed=0"
+    for name in ["early", "late"] {
+      expect send_all("bo", ["REVIEW {name}", "COMMIT {name} 3", "COMMIT {name} 5"])
+        == List.filled(3, Text("ERR not_committed"))
+    }
+
+    expect send_all("bo", ["SURVEYS", "DISCARD late"]) == [
+      "PENDING early 2020-05-01 B offset=0.00 revision=3 replaces=bad",
+      "PENDING late 2020-05-01 B offset=0.00 revision=5 replaces=bad",
+      "WITHDRAWN bad 2020-05-01 B offset=0.00 revision=4",
+      "OK revision=5",
+      "OK revision=6",
+    ]
+  })
+}
+
+test "a replacement is stale after a commit or a withdrawal in a cell of either survey" {
+  with_server(() => {
+    commit("bad 2020-05-01 B 0", ["SOUND 1 1 2"])
+    _ = submit("ann", "fix 2020-05-01 B 0 REPLACES bad", ["SOUND 11 1 6"])
+    (east, reply) = each((5, "ERR stale"), (15, "ERR stale"), (25, "OK revision="))
+    commit("other 2020-05-01 B 0", ["SOUND {east} 5 9"])
+    if each(false, true) {
+      expect send("ann", "WITHDRAW other 5") == "OK revision=6"
+      expect send("bo", "COMMIT fix 5").starts_with(reply)
+    } else {
+      expect send("bo", "COMMIT fix 3").starts_with(reply)
+    }
+  })
+}
+
+test "a replacement's review gives the net effect, in the cells of both surveys" {
+  with_server(() => {
+    commit("old 1990-05-01 C 0", ["SOUND 1 1 3 21 1 3"])
+    commit("bad 2020-05-01 B 0", ["COVER 10 0 50 10", "SOUND 12 2 5 22 2 9 32 2 5 42 2 5"])
+    soundings = "SOUND 3 3 8 23 3 9 33 3 5 43 3 6 53 3 9"
+    _ = submit("ann", "fix 2020-05-01 B 0 REPLACES bad", ["COVER 0 0 60 10", soundings])
+    expect send_all("bo", ["REVIEW fix", "COMMIT fix 5", "FETCH 9"]) == [
+      "OK revision=5 deeper=2 lost=1",
+      "OK revision=6",
+      "DEEPER 0 0 3.00 1.00 1.00 old 1990-05-01 C 8.00 3.00 3.00 fix 2020-05-01 B",
+      "LOST 10 0 5.00 12.00 2.00 bad 2020-05-01 B",
+      "DEEPER 40 0 5.00 42.00 2.00 bad 2020-05-01 B 6.00 43.00 3.00 fix 2020-05-01 B",
+      "OK end",
+    ]
+  })
+}
+
 // ## Corridors
 
 test "a route lists each cell's least depth, or that it's unknown" {
@@ -716,13 +822,14 @@ test "a cursor doesn't see a survey that's committed while it's open" {
 
 test "a refused request closes the cursor, whatever the reason" {
   with_server(() => {
+    commit("chart 2020-05-01 B 0", ["SOUND 1 1 5"])
     _ = submit("ann", "waiting 2020-05-01 B 0", ["SOUND 1 1 5"])
     for reason in Rejection.all {
       request = refused_in_load(reason) else continue
       if reason is :command | :denied | :no_cursor { continue }
       load(reason.name, "bar 2020-05-01 B 0", ["SOUND 1 1 5"])
       expect send_all(reason.name, ["ROUTE 0 5 5", request, "FETCH 9"])
-        == ["OK revision=1", "ERR {reason.name}", "ERR no_cursor"]
+        == ["OK revision=3", "ERR {reason.name}", "ERR no_cursor"]
     }
   })
 }
@@ -762,6 +869,7 @@ test "anyone may ask about depths, and everything else needs a sign-in" {
     _ = submit("ann", "bar 2020-05-01 B 0", ["SOUND 1 1 5"])
     for request in [
       "BEGIN bay 2020-05-01 B 0",
+      "BEGIN bay 2020-05-01 B 0 REPLACES bar",
       "COVER 0 0 10 10",
       "SOUND 1 1 5",
       "SUBMIT",
@@ -793,13 +901,17 @@ test "the log says who changed what" {
     commit("bar 2020-05-01 B 0", ["SOUND 1 1 5"])
     _ = submit("ann", "bay 2020-05-01 B 0", ["SOUND 1 1 5"])
     expect send("ann", "DISCARD bay") == "OK revision=4"
-    expect send("ann", "WITHDRAW bar 4") == "OK revision=5"
+    commit("fix 2020-05-01 B 0 REPLACES bar", ["SOUND 1 1 6"])
+    expect send("ann", "WITHDRAW fix 6") == "OK revision=7"
     expect since.log_lines().filter(line => line.starts_with("revision")) == [
       "revision 1: staff submitted bar",
       "revision 2: staff committed bar",
       "revision 3: staff submitted bay",
       "revision 4: staff discarded bay",
-      "revision 5: staff withdrew bar",
+      "revision 5: staff submitted fix",
+      "revision 6: staff committed fix",
+      "revision 6: staff withdrew bar",
+      "revision 7: staff withdrew fix",
     ]
   })
 }

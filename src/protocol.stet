@@ -10,7 +10,7 @@ pub type RowCount = Int where 1 <= it <= 10_000
 
 pub type Request =
   | auth(token: Text)
-  | begin(Header)
+  | begin(header: Header, replaces: Name?)
   | cover(Block)
   | sound(List<(Point, Reading)>)
   | submit
@@ -35,12 +35,10 @@ pub fn parse(line: [u8]) -> Request {
   words = text.words().list()
   match words[..] {
     ["AUTH", token] => :auth(token)
-    ["BEGIN", name, date, quality, offset] => :begin(Header {
-      name: parse_name(name),
-      date: parse_date(date),
-      quality: parse_quality(quality),
-      offset: parse_reading(offset),
-    })
+    ["BEGIN", name, date, quality, offset] =>
+      :begin(parse_header(name, date, quality, offset), none)
+    ["BEGIN", name, date, quality, offset, "REPLACES", replaced] =>
+      :begin(parse_header(name, date, quality, offset), parse_name(replaced))
     ["COVER", west, south, east, north] => :cover(
       Block.between(parse_point(west, south), parse_point(east, north))
         else fail Rejection.bad_block
@@ -66,6 +64,15 @@ pub fn parse(line: [u8]) -> Request {
 fn is_command(word: Str) -> Bool {
   word is "AUTH" | "BEGIN" | "COVER" | "SOUND" | "SUBMIT" | "ROLLBACK" | "REVIEW" | "COMMIT"
     | "DISCARD" | "WITHDRAW" | "SURVEYS" | "CELL" | "LEAST" | "ROUTE" | "FETCH"
+}
+
+fn parse_header(name: Str, date: Str, quality: Str, offset: Str) -> Header {
+  Header {
+    name: parse_name(name),
+    date: parse_date(date),
+    quality: parse_quality(quality),
+    offset: parse_reading(offset),
+  }
 }
 
 fn parse_name(word: Str) -> Name { Name.of(word) else fail Rejection.bad_name }

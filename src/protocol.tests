@@ -8,6 +8,9 @@ test "a malformed request is told what's wrong with it" {
     ("BEGIN bar 2021-02-29 B 0", :bad_date),
     ("BEGIN bar 2020-05-01 E 0", :bad_quality),
     ("BEGIN bar 2020-05-01 B 0.005", :bad_depth),
+    ("BEGIN bar 2020-05-01 B 0 REPLACES", :arguments),
+    ("BEGIN bar 2020-05-01 B 0 replaces bay", :arguments),
+    ("BEGIN bar 2020-05-01 B 0 REPLACES Bay", :bad_name),
     ("COVER 0 0 15 10", :bad_block),
     ("COVER 0 0 0 10", :bad_block),
     ("COVER 0 10 10 0", :bad_block),

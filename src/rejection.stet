@@ -20,6 +20,7 @@ pub table Rejection | explanation: Str {
   exists            | "a survey already has that name"
   not_pending       | "no survey of that name is waiting to be committed"
   not_committed     | "no survey of that name is committed, or it has been withdrawn"
+  poorer            | "a replacement's quality can't be poorer than that of the survey it replaces"
   stale             | "that revision is out of date for this survey, so REVIEW it"
   loading           | "a load is open, so SUBMIT or ROLLBACK first"
   no_load           | "no load is open, so BEGIN first"

@@ -7,12 +7,15 @@ import ./survey { Name, Survey }
 // What a reviewer is thinking of doing.
 pub type Proposal = commit(Name) | withdraw(Name)
 
-// The survey that would begin to count, and the one that would stop.
+// The survey that would begin to count, and the one that would stop. A replacement has both.
 pub data Change { added: Frozen<Survey>? = none, removed: Frozen<Survey>? = none }
 
 pub fn change_for(state: State, proposal: Proposal) -> Change {
   match proposal {
-    :commit(name) => Change { added: state.pending_entry(name).survey }
+    :commit(name) => {
+      added = state.pending_entry(name).survey
+      Change { added, removed: state.replaced_entry(added.header, added.replaces)?.survey }
+    }
     :withdraw(name) => Change { removed: state.committed_entry(name).survey }
   }
 }

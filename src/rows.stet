@@ -21,7 +21,8 @@ fn finding_text(finding: Finding) -> Text {
 
 pub fn survey_row(kind: Str, entry: Entry) -> Text {
   header = entry.survey.header
-  "{kind} {header_text(header)} offset={header.offset} revision={entry.revision}\n"
+  ending = if entry.survey.replaces is some(name) { " replaces={name}" } else { "" }
+  "{kind} {header_text(header)} offset={header.offset} revision={entry.revision}{ending}\n"
 }
 
 pub fn cell_counts(survey: Survey) -> Text {

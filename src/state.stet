@@ -4,7 +4,7 @@ import server/store
 import ./grid { Cell }
 import ./rejection { Rejection }
 import ./supersession { Finding, Verdict, is_from }
-import ./survey { Name, Survey }
+import ./survey { Header, Name, Survey }
 
 // `revision` is the database's revision just after the survey was submitted, or else committed.
 pub data Entry { survey: Frozen<Survey>, revision: Int }
@@ -201,6 +201,13 @@ pub fn State.committed_entry(self, name: Name) -> Entry {
   @ever_committed.get(name) else fail Rejection.not_committed
 }
 
+// Returns the entry that a survey with this header would replace, if it names one.
+pub fn State.replaced_entry(self, header: Header, replaces: Name?) -> Entry? {
+  entry = @committed_entry(try replaces)
+  if header.quality.rank < entry.survey.header.quality.rank { fail Rejection.poorer }
+  entry
+}
+
 pub fn State.check_name_is_free(self, name: Name) {
   if @pending.has(name) or @ever_committed.has(name) { fail Rejection.exists }
 }
@@ -217,8 +224,15 @@ pub spec fn State.is_unchanged_since(self, entry: Entry, reviewed: Int) -> Bool 
   }
 }
 
+// A replacement also has to be allowed to withdraw its survey, and be no poorer than that.
 pub spec fn State.may_commit(self, name: Name, reviewed: Int) -> Bool {
-  @pending.row(name) is some(waiting) and @is_unchanged_since(waiting, reviewed)
+  @pending.row(name) is some(waiting)
+    and @is_unchanged_since(waiting, reviewed)
+    and if waiting.survey.replaces is some(replaced) {
+      @may_withdraw(replaced, reviewed)
+        and @ever_committed.row(replaced) is some(entry)
+        and waiting.survey.header.quality.rank >= entry.survey.header.quality.rank
+    }
 }
 
 pub spec fn State.may_withdraw(self, name: Name, reviewed: Int) -> Bool {
@@ -270,15 +284,19 @@ pub fn State.commit(edit self, name: Name, reviewed: Int) -> Int {
   claim if succeeds { @is_commit_of(old self, name) and result == @revision }
 
   entry = @pending_entry(name)
+  replaced = @replaced_entry(entry.survey.header, entry.survey.replaces)
   if not @is_review_current(entry, reviewed) { fail Rejection.stale }
+  if replaced is some(other) and not @is_review_current(other, reviewed) { fail Rejection.stale }
+
   @revision += 1
   @pending.remove(name)
   @ever_committed.insert(name, Entry { survey: entry.survey, revision: @revision })
+  if entry.survey.replaces is some(withdrawn) { @withdrawals.insert(withdrawn, @revision) }
   @revision
 }
 
-// The whole survey has gone from pending to committed, under the new revision, and nothing else has
-// changed.
+// The whole survey has gone from pending to committed, and any that it replaces has been withdrawn,
+// under the new revision. Nothing else has changed.
 pub spec fn State.is_commit_of(self, before: State, name: Name) -> Bool {
   @revision == before.revision + 1
     and before.pending.row(name) is some(waiting)
@@ -289,6 +307,10 @@ pub spec fn State.is_commit_of(self, before: State, name: Name) -> Bool {
     and saved.revision == @revision
     and @pending.differs_only_at(before.pending, name)
     and @ever_committed.differs_only_at(before.ever_committed, name)
+    and match waiting.survey.replaces {
+      some(replaced) => @has_just_withdrawn(before, replaced)
+      none => identical(@withdrawals, before.withdrawals)
+    }
 }
 
 // `reviewed` is the revision at which the caller reviewed the withdrawal.
@@ -305,10 +327,13 @@ pub fn State.withdraw(edit self, name: Name, reviewed: Int) -> Int {
 // The survey has been withdrawn, under the new revision, and nothing else has changed.
 pub spec fn State.is_withdrawal_of(self, before: State, name: Name) -> Bool {
   @revision == before.revision + 1
-    and @withdrawals.row(name) == @revision
-    and @withdrawals.differs_only_at(before.withdrawals, name)
+    and @has_just_withdrawn(before, name)
     and identical(@ever_committed, before.ever_committed)
     and identical(@pending, before.pending)
+}
+
+spec fn State.has_just_withdrawn(self, before: State, name: Name) -> Bool {
+  @withdrawals.row(name) == @revision and @withdrawals.differs_only_at(before.withdrawals, name)
 }
 
 pub fn State.discard(edit self, name: Name) -> Int {

@@ -40,20 +40,22 @@ pub type Survey {
   pub readonly header: Header,
   pub readonly soundings: Map<Cell, Sounding> = Map(),
   pub readonly coverage: Set<Cell> = Set(),
+  // The survey that's withdrawn when this one is committed.
+  pub readonly replaces: Name? = none,
 }
   claim every cell, sounding in @soundings { sounding.position.cell() == cell }
 
 pub Survey is store.Row
 
-pub fn Survey.new(header: Header) -> Survey {
-  claim result.is_blank(header)
+pub fn Survey.new(header: Header, replaces: Name? = none) -> Survey {
+  claim result.is_blank(header, replaces)
 
-  Survey { header }
+  Survey { header, replaces }
 }
 
-// Whether it has just that header, with no soundings and no coverage.
-pub spec fn Survey.is_blank(self, header: Header) -> Bool {
-  @header == header and @soundings.is_empty() and @coverage.is_empty()
+// Whether it has just what BEGIN gave, with no soundings and no coverage.
+pub spec fn Survey.is_blank(self, header: Header, replaces: Name?) -> Bool {
+  @header == header and @replaces == replaces and @soundings.is_empty() and @coverage.is_empty()
 }
 
 pub fn Survey.add_sounding(edit self, position: Point, reading: Reading) {
@@ -76,7 +78,9 @@ pub fn Survey.add_sounding(edit self, position: Point, reading: Reading) {
     other == home or @soundings.get(other) == (old @soundings).get(other)
   }
 
-  claim @header == old @header and identical(@coverage, old @coverage)
+  claim @header == old @header
+    and @replaces == old @replaces
+    and identical(@coverage, old @coverage)
   claim fails == (earlier is none and (old @soundings).size >= max_cells)
 
   cell = position.cell()
@@ -97,7 +101,9 @@ pub fn Survey.add_coverage(edit self, block: Block) {
     }
   }
 
-  claim @header == old @header and identical(@soundings, old @soundings)
+  claim @header == old @header
+    and @replaces == old @replaces
+    and identical(@soundings, old @soundings)
 
   if block.cell_count() > max_cells { fail Rejection.too_many_cells }
   for column in block.first.column..block.last.column + 1 {

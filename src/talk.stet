@@ -82,9 +82,11 @@ fn Session.respond(
       @user = user
       connection.send("OK\n")
     }
-    :begin(header) => {
-      database.state().check_name_is_free(header.name)
-      @load.begin(header, Clock.now())
+    :begin(header, replaces) => {
+      snapshot = database.state()
+      snapshot.check_name_is_free(header.name)
+      _ = snapshot.replaced_entry(header, replaces)
+      @load.begin(header, replaces, Clock.now())
       connection.send("OK\n")
     }
     :cover(block) => {
@@ -109,8 +111,10 @@ fn Session.respond(
     }
     :review(proposal) => @open_review(edit connection, proposal)
     :commit(name, reviewed) => {
-      revision = save(state => state.commit(name, reviewed))
+      (replaced, revision) =
+        save(state => (state.pending_entry(name).survey.replaces, state.commit(name, reviewed)))
       @log("committed", name, revision)
+      if replaced is some(withdrawn) { @log("withdrew", withdrawn, revision) }
       connection.send("OK revision={revision}\n")
     }
     :discard(name) => {
@@ -228,8 +232,8 @@ fn wait_for_earlier_changes() {
   _ = save(state => state.revision) catch :not_saved {}
 }
 
-// Runs `apply` as one change, and returns the revision that it made once that's on disk.
-fn save(apply: pure fn(edit State) -> Int fails Rejection uses nothing) -> Int {
+// Runs `apply` as one change, and returns its result once that's on disk.
+fn save<T: Copy + Owned>(apply: pure fn(edit State) -> T fails Rejection uses nothing) -> T {
   database.change(rules.no_caller(), (state, _) => apply(edit state)) catch error.Error(failure) {
     Log.line("can't save a change: {failure}")
     fail if failure.had_no_effect() { Rejection.not_saved } else { Rejection.unsure }
