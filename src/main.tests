@@ -769,6 +769,171 @@ test "a replacement's review gives the net effect, in the cells of both surveys"
   })
 }
 
+// ## A whole correction
+
+// Sends the lines that begin with "> ", and expects the others in reply.
+fn expect_dialogue(connection: Str, dialogue: Str) {
+  lines = dialogue.lines()
+  expect send_all(connection, lines.filter_map(line => line.strip_prefix("> "))).join("\n")
+    == lines.filter(line => not line.starts_with("> ")).join("\n")
+}
+
+test "a spike is corrected, and a withdrawal brings a shoal back" {
+  with_server(() => {
+    commit("lead-line 1931-06-02 C 0", ["COVER 0 0 30 10", "SOUND 5 5 8.2  15 5 3.1  25 5 7.4"])
+    commit("multibeam 2026-09-14 A1 -1.2", ["COVER 0 0 20 10", "SOUND 4 4 9.1 12 6 9.05 17 3 8.85"])
+
+    // Without the multibeam survey, cell 10 0 gets shallower, so it isn't listed.
+    expect_dialogue(
+      "ann",
+      """
+        > REVIEW WITHOUT multibeam
+        OK revision=4 deeper=1 lost=0
+        > FETCH 100
+        DEEPER 0 0 7.90 4.00 4.00 multibeam 2026-09-14 A1 8.20 5.00 5.00 lead-line 1931-06-02 C
+        OK end
+        > REVIEW WITHOUT lead-line
+        OK revision=4 deeper=0 lost=1
+        > FETCH 100
+        LOST 20 0 7.40 25.00 5.00 lead-line 1931-06-02 C
+        OK end
+        """,
+    )
+
+    // A survey with a false spike is committed, and then its correction, which covers less.
+    expect_dialogue(
+      "ann",
+      """
+        > BEGIN spike 2026-12-20 A2 0
+        OK
+        > COVER 20 0 40 10
+        OK
+        > SOUND 25 5 1.5  26 6 7.6  35 5 9
+        OK
+        > SUBMIT
+        OK revision=5 covered=2 sounded=2 surveyed=2
+        > COMMIT spike 5
+        OK revision=6
+        > BEGIN cleaned 2026-12-20 B 0 REPLACES spike
+        ERR poorer
+        > BEGIN cleaned 2026-12-20 A2 0 REPLACES spike
+        OK
+        > COVER 20 0 30 10
+        OK
+        > SOUND 26 6 7.6
+        OK
+        > SUBMIT
+        OK revision=7 covered=1 sounded=1 surveyed=1
+        > REVIEW cleaned
+        OK revision=7 deeper=1 lost=1
+        > FETCH 100
+        DEEPER 20 0 1.50 25.00 5.00 spike 2026-12-20 A2 7.60 26.00 6.00 cleaned 2026-12-20 A2
+        LOST 30 0 9.00 35.00 5.00 spike 2026-12-20 A2
+        OK end
+        > COMMIT cleaned 7
+        OK revision=8
+        > LEAST 4 5 5 35 5
+        SHALLOWEST 20 20 0 7.60 26.00 6.00 cleaned 2026-12-20 A2
+        OK revision=8 surveyed=3 unknown=1
+        > CELL 25 5
+        DEPTH 20 0 7.60 26.00 6.00 cleaned 2026-12-20 A2
+        COUNTS 7.60 26.00 6.00 cleaned 2026-12-20 A2 covered
+        SUPERSEDED 7.40 25.00 5.00 lead-line 1931-06-02 C covered by=cleaned
+        WITHDRAWN 1.50 25.00 5.00 spike 2026-12-20 A2 covered
+        OK revision=8
+        > CELL 35 5
+        UNKNOWN 30 0
+        WITHDRAWN 9.00 35.00 5.00 spike 2026-12-20 A2 covered
+        OK revision=8
+        """,
+    )
+
+    // Refusals change nothing.
+    expect_dialogue(
+      "ann",
+      """
+        > WITHDRAW lead-line 4
+        ERR stale
+        > WITHDRAW multibeam 3
+        ERR stale
+        > WITHDRAW multibeam 9
+        ERR stale
+        > WITHDRAW spike 8
+        ERR not_committed
+        > REVIEW WITHOUT spike
+        ERR not_committed
+        > BEGIN again 2026-12-20 A1 0 REPLACES spike
+        ERR not_committed
+        > BEGIN spike 2026-12-20 A2 0
+        ERR exists
+        """,
+    )
+    expect send_anonymously("pilot", ["WITHDRAW multibeam 8", "REVIEW WITHOUT multibeam"])
+      == ["ERR sign_in", "ERR sign_in"]
+
+    // A withdrawal brings a shoal back, though not for a cursor that's already open.
+    expect_dialogue(
+      "ann",
+      """
+        > BEGIN check 2026-12-28 B 0
+        OK
+        > COVER 10 0 20 10
+        OK
+        > SOUND 15 5 7.7
+        OK
+        > SUBMIT
+        OK revision=9 covered=1 sounded=1 surveyed=1
+        > REVIEW check
+        OK revision=9 deeper=0
+        """,
+    )
+    expect send_anonymously("pilot", ["ROUTE 4 5 5 35 5"]) == ["OK revision=9"]
+    expect_dialogue(
+      "ann",
+      """
+        > WITHDRAW multibeam 4
+        OK revision=10
+        > LEAST 4 5 5 35 5
+        SHALLOWEST 10 10 0 3.10 15.00 5.00 lead-line 1931-06-02 C
+        OK revision=10 surveyed=3 unknown=1
+        """,
+    )
+    expect send_anonymously("pilot", ["FETCH 100"])[1]
+      == "DEPTH 10 10 0 7.65 17.00 3.00 multibeam 2026-09-14 A1"
+
+    // That has made the earlier review stale, since `check` would now remove the shoal.
+    expect_dialogue(
+      "ann",
+      """
+        > COMMIT check 9
+        ERR stale
+        > REVIEW check
+        OK revision=10 deeper=1
+        > FETCH 100
+        DEEPER 10 0 3.10 15.00 5.00 lead-line 1931-06-02 C 7.70 15.00 5.00 check 2026-12-28 B
+        OK end
+        """,
+    )
+
+    scenarios.kill()
+    start([])
+    expect_dialogue(
+      "bo",
+      """
+        > COMMIT check 9
+        ERR stale
+        > SURVEYS
+        COMMITTED cleaned 2026-12-20 A2 offset=0.00 revision=8 replaces=spike
+        COMMITTED lead-line 1931-06-02 C offset=0.00 revision=2
+        PENDING check 2026-12-28 B offset=0.00 revision=9
+        WITHDRAWN multibeam 2026-09-14 A1 offset=-1.20 revision=10
+        WITHDRAWN spike 2026-12-20 A2 offset=0.00 revision=8
+        OK revision=10
+        """,
+    )
+  })
+}
+
 // ## Corridors
 
 test "a route lists each cell's least depth, or that it's unknown" {
