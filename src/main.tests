@@ -361,6 +361,62 @@ test "whatever fails, a survey is discarded or kept whole, and a confirmed disca
   })
 }
 
+test "whatever fails, a survey is withdrawn whole or not at all, and a confirmed withdrawal stays" {
+  with_server(() => {
+    commit(bar_header, bar_lines)
+    withdrawn: List<Text> = [
+      "WITHDRAWN bar 2020-05-01 B offset=0.00 revision=3",
+      "OK revision=3",
+      "UNKNOWN 0 0",
+      "WITHDRAWN 5.00 1.00 1.00 bar 2020-05-01 B covered",
+      "OK revision=3",
+      "UNKNOWN 9000 0",
+      "WITHDRAWN 6.00 9001.00 1.00 bar 2020-05-01 B spot",
+      "OK revision=3",
+    ]
+
+    was_saved = send_with_faults("WITHDRAW bar 2", before: bar_committed(), after: withdrawn)
+    expect send("cy", "WITHDRAW bar 2")
+      == if was_saved { "ERR not_committed" } else { "OK revision=3" }
+    expect bar_status("cy") == withdrawn
+  })
+}
+
+test "whatever fails, a replacement does both or neither, and a confirmed one stays" {
+  with_server(() => {
+    commit(bar_header, bar_lines)
+    _ = submit("ann", "fix 2020-05-01 B 0 REPLACES bar", ["SOUND 2 2 7"])
+    waiting: List<Text> = [
+      "COMMITTED bar 2020-05-01 B offset=0.00 revision=2",
+      "PENDING fix 2020-05-01 B offset=0.00 revision=3 replaces=bar",
+      "OK revision=3",
+      "DEPTH 0 0 5.00 1.00 1.00 bar 2020-05-01 B",
+      "COUNTS 5.00 1.00 1.00 bar 2020-05-01 B covered",
+      "OK revision=3",
+      "UNKNOWN 9000 0 6.00 9001.00 1.00 bar 2020-05-01 B",
+      "COUNTS 6.00 9001.00 1.00 bar 2020-05-01 B spot",
+      "OK revision=3",
+    ]
+
+    replaced: List<Text> = [
+      "COMMITTED fix 2020-05-01 B offset=0.00 revision=4 replaces=bar",
+      "WITHDRAWN bar 2020-05-01 B offset=0.00 revision=4",
+      "OK revision=4",
+      "UNKNOWN 0 0 7.00 2.00 2.00 fix 2020-05-01 B",
+      "COUNTS 7.00 2.00 2.00 fix 2020-05-01 B spot",
+      "WITHDRAWN 5.00 1.00 1.00 bar 2020-05-01 B covered",
+      "OK revision=4",
+      "UNKNOWN 9000 0",
+      "WITHDRAWN 6.00 9001.00 1.00 bar 2020-05-01 B spot",
+      "OK revision=4",
+    ]
+
+    was_saved = send_with_faults("COMMIT fix 3", before: waiting, after: replaced)
+    expect send("cy", "COMMIT fix 3") == if was_saved { "ERR not_pending" } else { "OK revision=4" }
+    expect bar_status("cy") == replaced
+  })
+}
+
 // Sends the request to a slow disk, and leaves before the reply.
 fn give_up_on(request: Str) {
   set_disk_fault(:slow(1s))
@@ -378,9 +434,10 @@ test "SURVEYS shows a commit whose client gave up waiting for it" {
 
 test "after any write that got no reply, what SURVEYS says is final" {
   with_server(() => {
+    commit("chart 2020-05-01 B 0", ["SOUND 1 1 5"])
     _ = submit("ann", "waiting 2020-05-01 B 0", ["SOUND 1 1 5"])
     load("ann", bar_header, bar_lines)
-    give_up_on(each("SUBMIT", "COMMIT waiting 1", "DISCARD waiting"))
+    give_up_on(each("SUBMIT", "COMMIT waiting 3", "DISCARD waiting", "WITHDRAW chart 3"))
     wait(each(0s, 300ms, 2s))
     listed = send("bo", "SURVEYS")
 
@@ -393,7 +450,7 @@ test "after any write that got no reply, what SURVEYS says is final" {
     }
 
     expect send("cy", "SURVEYS") == listed
-    expect listed.ends_with("OK revision=2")
+    expect listed.ends_with("OK revision=4")
   })
 }
 
@@ -766,6 +823,41 @@ test "a replacement's review gives the net effect, in the cells of both surveys"
       "DEEPER 40 0 5.00 42.00 2.00 bad 2020-05-01 B 6.00 43.00 3.00 fix 2020-05-01 B",
       "OK end",
     ]
+  })
+}
+
+test "when a survey is withdrawn and replaced twice at once, only one of them happens" {
+  with_server(() => {
+    commit("bad 2020-05-01 B 0", ["SOUND 1 1 2"])
+    _ = submit("ann", "one 2020-05-01 B 0 REPLACES bad", ["SOUND 11 1 6"])
+    _ = submit("bo", "two 2020-05-01 B 0 REPLACES bad", ["SOUND 21 1 6"])
+    requests = [("ann", "COMMIT one 4"), ("bo", "COMMIT two 4"), ("cy", "WITHDRAW bad 4")]
+    replies = simulate(only: [], () => tasks.map(requests, ((client, line)) => send(client, line)))
+    expect replies.sorted() == ["ERR not_committed", "ERR not_committed", "OK revision=5"]
+    expect send("cy", "CELL 11 1").contains("COUNTS") == (replies[0] == "OK revision=5")
+    expect send("cy", "CELL 21 1").contains("COUNTS") == (replies[1] == "OK revision=5")
+  })
+}
+
+test "when surveys that share a cell are withdrawn at once, the second needs another review" {
+  with_server(() => {
+    names = ["one", "two"]
+    for name in names { commit("{name} 2020-05-01 B 0", ["SOUND 1 1 5"]) }
+
+    replies = simulate(only: [], () => tasks.map(names, name => send(name, "WITHDRAW {name} 4")))
+    expect replies.sorted() == ["ERR stale", "OK revision=5"]
+  })
+}
+
+test "a query that races with a replacement sees both of its halves, or neither" {
+  with_server(() => {
+    commit("bad 2020-05-01 B 0", ["COVER 0 0 10 10", "SOUND 1 1 2"])
+    _ = submit("ann", "fix 2020-05-01 B 0 REPLACES bad", ["COVER 10 0 20 10", "SOUND 11 1 6"])
+    requests = [("ann", "COMMIT fix 3"), ("bo", "LEAST 0 5 5 15 5")]
+    replies = simulate(only: [], () => tasks.map(requests, ((client, line)) => send(client, line)))
+    expect replies[0] == "OK revision=4"
+    expect replies[1][..] is "SHALLOWEST 0 0 0 2.00 1.00 1.00 bad 2020-05-01 B\nOK revision=3 surveyed=1 unknown=1"
+      | "SHALLOWEST 10 10 0 6.00 11.00 1.00 fix 2020-05-01 B\nOK revision=4 surveyed=1 unknown=1"
   })
 }
 
