@@ -23,6 +23,7 @@ pub data Survey {
   offset_cm: Int,
   covered: List<Corner>,
   soundings: List<Sounding>,
+  replaces: Text? = none,
 }
 
 // There are few depths and dates, so that ties are common. Some surveys have only a sounding or
@@ -55,11 +56,16 @@ fn Survey.title(self) -> Text {
   "{@name} {earliest_first[@lateness]} {best_first[@poorness]}"
 }
 
-pub fn Survey.listing(self) -> Text { "{@title()} offset={meters(@offset_cm)}" }
+// Its row in SURVEYS, without the first word or the revision.
+pub fn Survey.listing(self) -> Text {
+  ending = if @replaces is some(name) { " replaces={name}" } else { "" }
+  "{@title()} offset={meters(@offset_cm)}{ending}"
+}
 
 // The requests that load it.
 pub fn Survey.requests(self) -> List<Text> {
-  ["BEGIN {@title()} {meters(@offset_cm)}"]
+  ending = if @replaces is some(name) { " REPLACES {name}" } else { "" }
+  ["BEGIN {@title()} {meters(@offset_cm)}{ending}"]
     + @covered.map(((west, south)) => "COVER {west} {south} {west + 10} {south + 10}")
     + @soundings.map(it => {
       "SOUND {meters(it.east_cm)} {meters(it.north_cm)} {meters(it.reading_cm)}"
@@ -104,11 +110,11 @@ fn least(chart: [Survey], cell: Corner) -> Least? {
   counted.flat_map(survey => survey.depths(cell)).sorted_by(it => it.cm).first()
 }
 
-// The rows for the cells that are deeper in one chart than in another.
-pub fn deeper_rows(before: [Survey], after: [Survey]) -> List<Text> {
+// The rows for the cells that are deeper in one chart than in another, or have no sounding in it.
+pub fn review_rows(before: [Survey], after: [Survey]) -> List<Text> {
   sea().filter_map(cell => {
     was = try least(before, cell)
-    now = try least(after, cell)
+    now = least(after, cell) else return "LOST {cell.0} {cell.1} {was.text}"
     if now.cm > was.cm { "DEEPER {cell.0} {cell.1} {was.text} {now.text}" } else { none }
   })
 }
@@ -120,11 +126,20 @@ fn verdict_row(chart: [Survey], cell: Corner, place: Str) -> Text {
   if least(chart, cell) is some(it) { "{kind} {place} {it.text}" } else { "{kind} {place}" }
 }
 
-// The rows of the reply to CELL.
+fn Survey.finding(self, cell: Corner) -> Text? {
+  depths = @depths(cell)
+  "{(try depths.first()).text} {if @covered.has(cell) { "covered" } else { "spot" }}"
+}
+
+// The rows that end the reply to CELL. Nothing else in the model knows of withdrawn surveys.
+pub fn withdrawn_rows(withdrawn: [Survey], cell: Corner) -> List<Text> {
+  by_name(withdrawn).filter_map(survey => "WITHDRAWN {try survey.finding(cell)}")
+}
+
+// The rows that begin it.
 pub fn cell_rows(chart: [Survey], cell: Corner) -> List<Text> {
   [verdict_row(chart, cell, "{cell.0} {cell.1}")] + by_name(chart).filter_map(survey => {
-    depths = survey.depths(cell)
-    text = "{(try depths.first()).text} {if survey.covered.has(cell) { "covered" } else { "spot" }}"
+    text = try survey.finding(cell)
     match survey.superseded_by(chart, cell) {
       some(name) => "SUPERSEDED {text} by={name}"
       none => "COUNTS {text}"
