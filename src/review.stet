@@ -1,6 +1,6 @@
 // Finds where a commit or a withdrawal would make the water deeper, or leave it with no sounding.
 import ./grid { Cell }
-import ./state { State }
+import ./state { State, findings_tell_all }
 import ./supersession { Finding, Verdict, judge }
 import ./survey { Name, Survey }
 
@@ -10,7 +10,25 @@ pub type Proposal = commit(Name) | withdraw(Name)
 // The survey that would begin to count, and the one that would stop. A replacement has both.
 pub data Change { added: Frozen<Survey>? = none, removed: Frozen<Survey>? = none }
 
+spec fn Change.sounds(self, cell: Cell) -> Bool {
+  (@added is some(survey) and survey.soundings.has(cell))
+    or (@removed is some(other) and other.soundings.has(cell))
+}
+
+spec fn proposed_change(state: State, proposal: Proposal) -> Change? {
+  match proposal {
+    :commit(name) => {
+      added = (try state.pending.row(name)).survey
+      replaced = added.replaces else return Change { added }
+      Change { added, removed: (try state.ever_committed.row(replaced)).survey }
+    }
+    :withdraw(name) => Change { removed: (try state.ever_committed.row(name)).survey }
+  }
+}
+
 pub fn change_for(state: State, proposal: Proposal) -> Change {
+  claim if succeeds { identical(proposed_change(state, proposal), some(result)) }
+
   match proposal {
     :commit(name) => {
       added = state.pending_entry(name).survey
@@ -24,6 +42,11 @@ pub fn change_for(state: State, proposal: Proposal) -> Change {
 pub data Deepening { before: Finding, after: Finding? }
 
 fn findings_after(added: Finding?, removed: Name?, findings: [Finding]) -> List<Finding> {
+  claim every finding: Finding {
+    result.has(finding)
+      == ((findings.has(finding) and finding.survey.name != removed) or finding == added)
+  }
+
   var kept = findings.filter(finding => finding.survey.name != removed)
   if added is some(finding) { kept.push(finding) }
   kept
@@ -58,6 +81,8 @@ fn deepening_by(added: Finding?, removed: Name?, findings: [Finding]) -> Deepeni
 }
 
 pub fn deepening_at(state: State, change: Change, cell: Cell) -> Deepening? {
+  claim result is none or change.sounds(cell)
+
   added = finding_in(change.added, cell)
   removed = finding_in(change.removed, cell)?.survey.name
   if added is none and removed is none { return none }
@@ -79,6 +104,10 @@ pub fn deepened_cells(state: State, change: Change) -> List<Cell> {
 
 // Returns each cell in which either survey has a sounding, once.
 fn Change.sounded_cells(self) -> List<Cell> {
+  claim every cell: Cell {
+    if @sounds(cell) { result.has(cell) }
+  }
+
   match (@added, @removed) {
     (some(added), some(removed)) => added.soundings.keys()
       + removed.soundings.keys().filter(cell => not added.soundings.has(cell))
@@ -108,44 +137,74 @@ spec fn is_foretold(listed: Deepening?, was: Verdict, now: Verdict) -> Bool {
   }
 }
 
-// **Reviews.** Whatever happens between a review and a commit that's accepted with its revision,
-// the commit deepens just the cells that the review listed, from and to the depths that it gave.
-pub proof fn review_foretells_commit(
+// Whether the proposal was accepted with that revision, and took one state to the other.
+spec fn was_accepted(proposal: Proposal, revision: Int, before: State, after: State) -> Bool {
+  match proposal {
+    :commit(name) => before.may_commit(name, revision) and after.is_commit_of(before, name)
+    :withdraw(name) => before.may_withdraw(name, revision) and after.is_withdrawal_of(before, name)
+  }
+}
+
+// **Reviews.** Whatever happens between a review and a commit or a withdrawal that's accepted with
+// its revision, that deepens or empties just the cells that the review listed, from and to the
+// depths that it gave.
+pub proof fn review_foretells_change(
   reviewed: State,
   before: State,
   after: State,
-  name: Name,
+  proposal: Proposal,
   cell: Cell,
   was: Verdict,
   now: Verdict,
 ) {
-  require before.follows(reviewed)
-  require before.may_commit(name, reviewed.revision), after.is_commit_of(before, name)
+  require before.is_valid(), before.follows(reviewed)
+  require was_accepted(proposal, reviewed.revision, before, after)
   require before.agrees_with(was, cell), after.agrees_with(now, cell)
 
-  claim reviewed.pending.row(name) is some(entry)
-    and is_foretold(deepening_at(reviewed, Change { added: entry.survey }, cell), was, now)
+  claim proposed_change(reviewed, proposal) is some(change)
+    and is_foretold(deepening_at(reviewed, change, cell), was, now)
 
-  entry = reviewed.pending.row(name) else return
-  survey = entry.survey.value
-  prove every finding: Finding {
-    after.has_found(finding, cell)
-      == (before.has_found(finding, cell) or supersession.is_from(finding, survey, cell))
-  }
+  prove identical(proposed_change(reviewed, proposal), proposed_change(before, proposal))
 
-  added = supersession.finding_in(survey, cell) else {
-    prove every finding: Finding { after.counts(finding, cell) == before.counts(finding, cell) }
+  change = proposed_change(reviewed, proposal) else return
+  added = finding_in(change.added, cell)
+  removed = finding_in(change.removed, cell)?.survey.name
+  changes_only_its_findings(before, after, proposal, reviewed.revision, change, cell)
+
+  if added is none and removed is none {
+    has_least_of(before, cell, was, before.findings(cell))
+    has_least_of(after, cell, now, before.findings(cell))
     return
   }
 
-  // The survey has a sounding here, so nothing else that has one was committed in between.
+  // One of its surveys has a sounding here, so no other that has one was committed or withdrawn in
+  // between.
   prove every finding: Finding {
     before.has_found(finding, cell) == reviewed.has_found(finding, cell)
   }
 
   findings = reviewed.findings(cell)
   has_least_of(before, cell, was, findings)
-  has_least_of(after, cell, now, findings + [added])
+  has_least_of(after, cell, now, findings_after(added, removed, findings))
+}
+
+proof fn changes_only_its_findings(
+  before: State,
+  after: State,
+  proposal: Proposal,
+  revision: Int,
+  change: Change,
+  cell: Cell,
+) {
+  require before.is_valid(), was_accepted(proposal, revision, before, after)
+  require identical(proposed_change(before, proposal), some(change))
+
+  spec added = finding_in(change.added, cell)
+  spec removed = finding_in(change.removed, cell)?.survey.name
+  claim every finding: Finding {
+    after.has_found(finding, cell)
+      == ((before.has_found(finding, cell) and finding.survey.name != removed) or finding == added)
+  }
 }
 
 // A cell's least depth is that of its findings, in whatever order they're listed.
@@ -155,15 +214,5 @@ proof fn has_least_of(state: State, cell: Cell, verdict: Verdict, findings: [Fin
 
   claim judge(findings).least()?.sounding.depth == verdict.least()?.sounding.depth
 
-  prove every name: Name {
-    if state.committed(name) is some(entry) and entry.survey.surveys(cell) {
-      supersession.finding_in(entry.survey.value, cell) is some(finding)
-        and state.has_found(finding, cell)
-        and findings.has(finding)
-    }
-  }
-
-  prove every finding in findings {
-    supersession.counts(finding, findings) == state.counts(finding, cell)
-  }
+  findings_tell_all(state, cell, findings)
 }

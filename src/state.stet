@@ -86,18 +86,24 @@ pub State is saved_state.Stored {
 
     if not tx.skips_proof {
       proved require after.follows(before)
+      proved require if before.is_valid() { after.is_valid() }
     }
   }
 }
 
 // What any number of changes leave true. It's what lets a revision stand for all that a reviewer
-// saw: no committed survey has gone, and whatever has been saved since has a later revision.
+// saw: no commit or withdrawal has been undone, and whatever has been saved since has a later
+// revision.
 pub spec fn State.follows(self, earlier: State) -> Bool {
   earlier.revision <= @revision and every name: Name {
     (identical(@ever_committed.row(name), earlier.ever_committed.row(name))
         or (earlier.ever_committed.row(name) is none
           and @ever_committed.row(name) is some(added)
           and added.revision > earlier.revision))
+      and (@withdrawals.row(name) == earlier.withdrawals.row(name)
+        or (earlier.withdrawals.row(name) is none
+          and @withdrawals.row(name) is some(at)
+          and at > earlier.revision))
       and if @pending.row(name) is some(waiting) and waiting.revision <= earlier.revision {
         identical(@pending.row(name), earlier.pending.row(name))
       }
@@ -110,32 +116,47 @@ pub proof fn follows_through(first: State, second: State, third: State) {
   claim if second.follows(first) and third.follows(second) { third.follows(first) }
 }
 
+// Each survey is saved under its own name, and only one that was committed has been withdrawn.
+pub spec fn State.is_valid(self) -> Bool {
+  every name: Name {
+    (if @pending.row(name) is some(waiting) { waiting.survey.header.name == name })
+      and if @ever_committed.row(name) is some(entry) {
+        entry.survey.header.name == name
+      } else {
+        @withdrawals.row(name) is none
+      }
+  }
+}
+
+pub proof fn new_state_is_valid() { claim State {}.is_valid() }
+
 // ## Reading
 
-// The survey of that name, if it has been committed and not withdrawn.
-pub spec fn State.committed(self, name: Name) -> Entry? {
-  entry = try @ever_committed.row(name)
-  if @withdrawals.row(entry.survey.header.name) is none { entry } else { none }
+// Whether a survey that was committed hasn't been withdrawn. "Committed" below means that too.
+spec fn State.stands(self, entry: Entry) -> Bool {
+  @withdrawals.row(entry.survey.header.name) is none
 }
 
 // Whether this is what a committed survey found in the cell.
 pub spec fn State.has_found(self, finding: Finding, cell: Cell) -> Bool {
   any name: Name {
-    @committed(name) is some(entry) and is_from(finding, entry.survey.value, cell)
+    @ever_committed.row(name) is some(entry)
+      and @stands(entry)
+      and is_from(finding, entry.survey.value, cell)
   }
 }
 
 // Whether a committed survey both covers the cell and has a sounding in it.
 pub spec fn State.is_surveyed(self, cell: Cell) -> Bool {
   any name: Name {
-    @committed(name) is some(entry) and entry.survey.surveys(cell)
+    @ever_committed.row(name) is some(entry) and @stands(entry) and entry.survey.surveys(cell)
   }
 }
 
 // A finding counts unless a later committed survey, which is at least as good, surveys its cell.
 pub spec fn State.counts(self, finding: Finding, cell: Cell) -> Bool {
   @has_found(finding, cell) and every name: Name {
-    if @committed(name) is some(entry) and entry.survey.surveys(cell) {
+    if @ever_committed.row(name) is some(entry) and @stands(entry) and entry.survey.surveys(cell) {
       entry.survey.header.date <= finding.survey.date
         or entry.survey.header.quality.rank < finding.survey.quality.rank
     }
@@ -158,7 +179,9 @@ pub spec fn State.agrees_with(self, verdict: Verdict, cell: Cell) -> Bool {
 pub fn State.findings(self, cell: Cell) -> List<Finding> {
   // The index hides no committed survey, and nothing else is found.
   claim every name: Name {
-    if @committed(name) is some(entry) and entry.survey.soundings.has(cell) {
+    if @ever_committed.row(name) is some(entry)
+        and @stands(entry)
+        and entry.survey.soundings.has(cell) {
       any finding in result { is_from(finding, entry.survey.value, cell) }
     }
   }
@@ -167,7 +190,7 @@ pub fn State.findings(self, cell: Cell) -> List<Finding> {
 
   @entries_near(cell).filter_map(entry => {
     finding = try supersession.finding_in(entry.survey.value, cell)
-    if @withdrawals.has(finding.survey.name) { none } else { finding }
+    if @withdrawals.has(entry.survey.header.name) { none } else { finding }
   })
 }
 
@@ -175,7 +198,7 @@ pub fn State.findings(self, cell: Cell) -> List<Finding> {
 pub fn State.withdrawn_findings(self, cell: Cell) -> List<Finding> {
   @entries_near(cell).filter_map(entry => {
     finding = try supersession.finding_in(entry.survey.value, cell)
-    if @withdrawals.has(finding.survey.name) { finding } else { none }
+    if @withdrawals.has(entry.survey.header.name) { finding } else { none }
   })
 }
 
@@ -186,7 +209,38 @@ fn State.entries_near(self, cell: Cell) -> List<Entry> {
 pub fn State.verdict(self, cell: Cell) -> Verdict {
   claim @agrees_with(result, cell)
 
-  supersession.judge(@findings(cell))
+  findings = @findings(cell)
+  proof findings_tell_all(self, cell, findings)
+  supersession.judge(findings)
+}
+
+// What counts in a cell, and whether it's surveyed, follow from its findings, in any order.
+pub proof fn findings_tell_all(state: State, cell: Cell, findings: [Finding]) {
+  require every finding: Finding { findings.has(finding) == state.has_found(finding, cell) }
+
+  claim state.is_surveyed(cell) == any finding in findings { finding.is_covered }
+  claim every finding in findings {
+    supersession.counts(finding, findings) == state.counts(finding, cell)
+  }
+
+  prove every finding in findings {
+    any name: Name {
+      state.ever_committed.row(name) is some(entry)
+        and state.stands(entry)
+        and entry.survey.header == finding.survey
+        and entry.survey.surveys(cell) == finding.is_covered
+    }
+  }
+
+  prove every name: Name {
+    if state.ever_committed.row(name) is some(entry)
+        and state.stands(entry)
+        and entry.survey.surveys(cell) {
+      supersession.finding_in(entry.survey.value, cell) is some(finding)
+        and state.has_found(finding, cell)
+        and findings.has(finding)
+    }
+  }
 }
 
 // The result shares its committed surveys with this state, so it takes hardly any memory.
@@ -271,6 +325,7 @@ pub fn State.submit(edit self, survey: Frozen<Survey>) -> Int {
   }
 
   claim identical(@ever_committed, old @ever_committed)
+  claim identical(@withdrawals, old @withdrawals)
 
   @check_name_is_free(survey.header.name)
   @revision += 1
@@ -345,6 +400,7 @@ pub fn State.discard(edit self, name: Name) -> Int {
   }
 
   claim identical(@ever_committed, old @ever_committed)
+  claim identical(@withdrawals, old @withdrawals)
 
   if not @pending.has(name) { fail Rejection.not_pending }
   @revision += 1
@@ -352,16 +408,18 @@ pub fn State.discard(edit self, name: Name) -> Int {
   @revision
 }
 
-// **Poorer surveys.** After a commit, a shallow point that a better survey found still counts, and
-// so its cell is no deeper than that.
+// **Poorer surveys.** After a commit, even of a replacement, a shallow point that a better survey
+// found still counts, and so its cell is no deeper than that.
 pub proof fn poorer_commit_removes_nothing(
   before: State,
   after: State,
   name: Name,
+  reviewed: Int,
   point: Finding,
   cell: Cell,
   now: Verdict,
 ) {
+  require before.is_valid(), before.may_commit(name, reviewed)
   require after.is_commit_of(before, name), after.agrees_with(now, cell)
   require before.counts(point, cell)
   require before.pending.row(name) is some(entry)
@@ -369,4 +427,25 @@ pub proof fn poorer_commit_removes_nothing(
 
   claim after.counts(point, cell)
   claim now.least() is some(least) and least.sounding.depth <= point.sounding.depth
+}
+
+// **Withdrawals.** A cell has the depth, and is as well known, as in a database in which nothing
+// was ever withdrawn, and only the other surveys were committed.
+pub proof fn withdrawn_surveys_leave_no_trace(state: State, clean: State, cell: Cell) {
+  require state.is_valid()
+  require every name: Name {
+    clean.withdrawals.row(name) is none
+      and if state.withdrawals.row(name) is none {
+        identical(clean.ever_committed.row(name)?.survey, state.ever_committed.row(name)?.survey)
+      } else {
+        clean.ever_committed.row(name) is none
+      }
+  }
+
+  claim state.verdict(cell).least()?.sounding.depth == clean.verdict(cell).least()?.sounding.depth
+  claim (state.verdict(cell) is :surveyed(_)) == (clean.verdict(cell) is :surveyed(_))
+
+  findings = state.findings(cell)
+  findings_tell_all(state, cell, findings)
+  findings_tell_all(clean, cell, findings)
 }
