@@ -1,14 +1,14 @@
 # Least Depth Along Passage
 A sounding database server. Hydrographers load depth surveys, review where each would make the water
-deeper, and commit it. Anyone can then ask for the shallowest known point in a corridor, or for every
-least depth and unsurveyed gap along it.
+deeper, and commit it. One that turns out wrong can be withdrawn or replaced. Anyone can ask for the
+shallowest known point in a corridor, or for every least depth and unsurveyed gap along it.
 
     stet build
     export TOKEN=$(od -An -N16 -tx1 /dev/urandom | tr -d ' ')
     TOKENS=ann:$TOKEN tmp/main --listen 127.0.0.1:7400 --data data
 
-`TOKENS` lists who may load and review, as `NAME:TOKEN,…`. There's no TLS, so use a tunnel beyond a
-network that you trust.
+`TOKENS` lists who may load, review and withdraw, as `NAME:TOKEN,…`. There's no TLS, so use a tunnel
+beyond a network that you trust.
 
 ## An example
 Connect with any TCP client, such as `nc`, and type the lines marked `>`, with your token. A multibeam
@@ -59,7 +59,8 @@ survey made on 1.2 m of tide replaces part of a lead-line survey.
 The sea is divided into 10 m cells, on one flat grid such as a UTM zone. A survey *surveys* a cell
 if it both covers it and has a sounding in it. It then supersedes that cell's soundings from earlier
 surveys of the same or poorer quality. A cell's least depth is the shallowest sounding that's left.
-A cell that nothing surveys is unknown, even if it has a sounding.
+A cell that nothing surveys is unknown, even if it has a sounding. A withdrawn survey is kept for the
+record, and its name stays taken, but every depth and gap is as if it had never been committed.
 
 ## The protocol
 A request is one line of words. Its reply is any number of rows, and then one line that begins with
@@ -71,64 +72,82 @@ reading, and a minute later it closes the connection.
 | After `AUTH token` | |
 |-|-|
 | `BEGIN name date quality offset` | Opens a load. The qualities, best first, are A1, A2, B, C and D. The offset is **added** to each depth, so it's negative if the water stood above the common level. |
+| `BEGIN … REPLACES old` | Opens a load that corrects a committed survey, and whose quality is no poorer. `old` counts until the replacement's `COMMIT` withdraws it, under the same revision. If it has been withdrawn by then, the replacement's `REVIEW` and `COMMIT` get `ERR not_committed`. |
 | `COVER west south east north` | Adds a rectangle of whole cells to the coverage. |
 | `SOUND east north depth …` | Adds soundings, and keeps the shallowest in each cell. A negative depth dries. |
 | `SUBMIT`, `ROLLBACK` | Ends the load. `SUBMIT` saves it as pending, and it doesn't count yet. After any `ERR` in a load, it can't be submitted. |
-| `REVIEW name` | Opens a cursor of `DEEPER cell before after`, where those are soundings. Any connection can review. |
-| `COMMIT name revision` | Makes a pending survey count. Pass the revision from `REVIEW` or `SUBMIT`. It's refused as `stale` if a survey with a sounding in one of the same cells has been committed since. |
+| `REVIEW name` | Opens a cursor of `DEEPER cell before after`, where those are soundings. Any connection can review. A replacement's review gives the net effect, in the form below. |
+| `REVIEW WITHOUT name` | The same for withdrawing a committed survey. It answers `OK revision=R deeper=D lost=L`, and also has `LOST cell sounding` for each cell that would be left with no sounding. Rows go from west to east, and then from south to north. |
+| `COMMIT name revision` | Makes a pending survey count. Pass the revision from `REVIEW` or `SUBMIT`. It's refused as `stale` if a survey with a sounding in one of the same cells has been committed or withdrawn since. For a replacement, those are the cells of both surveys. |
+| `WITHDRAW name revision` | Makes a committed survey stop counting, **for good**. Pass the revision from `REVIEW WITHOUT`. It's refused as `stale` in the same way, or if the revision is from before the survey's commit. Withdrawing a replacement doesn't bring `old` back. |
 | `DISCARD name` | Removes a pending survey. |
-| `SURVEYS` | Lists the `COMMITTED` and `PENDING` surveys. Check it if a write got no reply, or `ERR unsure`. It first waits for any write that the server has begun to save. |
+| `SURVEYS` | Lists the `COMMITTED`, `PENDING` and `WITHDRAWN` surveys. A replacement's row ends with `replaces=old`. Check it if a write got no reply, or `ERR unsure`. It first waits for any write that the server has begun to save. |
 
 | For anyone | |
 |-|-|
 | `LEAST half-width east north …` | Gives `SHALLOWEST along cell sounding`, if there's any sounding, and counts the cells. **Unless `unknown=0`, the corridor may be shallower.** |
 | `ROUTE half-width east north …` | Opens a cursor of `DEPTH along cell sounding` and `UNKNOWN along cell [sounding]`, for each cell that the corridor touches, in order along the route. |
 | `FETCH count` | Gives up to 10,000 rows, and `OK more` or `OK end`. A cursor doesn't see later changes, and any `ERR` closes it. |
-| `CELL east north` | Gives that cell's `DEPTH` or `UNKNOWN`, and each survey's sounding as `COUNTS` or `SUPERSEDED`. Those end with `covered` or `spot`, and then `by=survey` if it's superseded. |
+| `CELL east north` | Gives that cell's `DEPTH` or `UNKNOWN`, and each survey's sounding as `COUNTS` or `SUPERSEDED`. Those end with `covered` or `spot`, and then `by=survey` if it's superseded. Each withdrawn survey's sounding follows, as `WITHDRAWN`. |
 
 In a row, *along* is whole meters along the route, *cell* is its southwest corner, and *sounding* is
 `depth east north survey date quality`.
 
 ## What's proved
+Here a committed survey is one that hasn't been withdrawn.
+
 - **Thinning.** Adding a sounding to a load keeps the shallower one in its cell. A cell's least depth
   is a committed sounding that counts, and none that counts is shallower.
 - **Poorer surveys.** A sounding counts unless a later survey that's at least as good surveys its
-  cell. So it still counts after a poorer survey is committed. The order of the five qualities is
-  only tested.
+  cell. So it still counts after a poorer survey is committed, even as a replacement. The order of
+  the five qualities is only tested.
 - **Unknown water.** `CELL` and `ROUTE` judge a cell on every committed survey that has a sounding in
   it, and on nothing else. It's unknown exactly when none of those covers it. `COVER` adds just the
   water between its corners.
+- **Withdrawn surveys.** A cell has the same least depth, and is known or unknown, just as in a
+  database to which they were never committed.
 - **Exact depths.** A kept depth is the reading plus the offset from `BEGIN`, to the centimeter.
 - **Corridors.** A route's cursor doesn't end until it has given every cell that's within the half
   width of any point of the route. `LEAST` gives a sounding that counts, none that counts in those
   cells is shallower, and it reports `unknown=0` only if they've all been surveyed. It's only tested
   that no other cells are included, and that their order, distances and exact counts are right.
-- **Reviews.** Whatever is saved between a review and a commit that's accepted with its revision, the
-  commit deepens exactly the cells that the review picked, from and to the depths that it found. Its
-  cursor doesn't end until it has given a row for each of those cells. It's only tested that the
-  cursor's trimmed copy of the database gives the same depths, and which sounding is shown on a tie.
-- **Changes.** A submit, a commit or a discard saves or removes one whole survey under a new revision,
-  and changes no other. A pending survey's commit is turned down exactly when its revision is from
-  before the submit or hasn't come yet, or a survey that shares a sounded cell was committed after it.
-- A committed survey is never changed or removed. That's also checked at each change, as it runs.
-- No survey is saved or reviewed for a connection until the token check has accepted it. The check
-  itself is only tested.
-- A cursor's copy of the database has all the committed surveys, and no pending one.
+- **Reviews.** Whatever is saved between a review and a commit or a withdrawal that's accepted with
+  its revision, that deepens, or leaves with no sounding, exactly the cells that the review picked,
+  from and to the depths that it found. Its cursor doesn't end until it has given a row for each of
+  those cells. It's only tested that the cursor's trimmed copy of the database gives the same depths,
+  that the rows' order and the two counts are right, and which sounding is shown on a tie.
+- **Changes.** A submit, a commit, a discard or a withdrawal acts on one whole survey under a new
+  revision, and changes no other, except that a replacement's commit also withdraws its survey.
+- **Refusals.** A pending survey's commit is turned down exactly when its revision is from before the
+  submit or hasn't come yet, or a survey that shares a sounded cell was committed or withdrawn after
+  it. So is a committed survey's withdrawal, going by its commit in place of its submit. A
+  replacement is also turned down if it's poorer than its survey, or that couldn't be withdrawn with
+  the same revision. Which `ERR` is given, and when `BEGIN` and `REVIEW` refuse, are only tested.
+- Once committed, a survey is never altered or erased, and a withdrawal is never undone. That's also
+  checked at each change, as it runs.
+- No survey is saved, withdrawn or reviewed for a connection until the token check has accepted it.
+  The check itself is only tested.
+- A cursor's copy of the database has all the commits and withdrawals, and no pending survey.
 
 The proofs begin with a parsed request, and end with the values that are written in a reply. They
 take the store's word for what it holds, and don't rule out a panic or an endless loop. Overflows and
-ranges are checked as the server runs, and a failed check ends that connection.
+ranges are checked as the server runs, and a failed check ends that connection. Those about reviews,
+withdrawn surveys and poorer commits suppose that each survey is saved under its own name. That's
+proved of a new database and kept by every change, but isn't checked when older data is opened.
 
 The rest is only tested:
 - Reading requests, passing each to the right function with the current state, and writing and
   sending numbers and rows. The tests compare the whole server's rows with a plain list of soundings
   (src/model.tests), and the geometry of whole routes with a second method.
-- Which of a cell's soundings `CELL` lists as superseded, and by what.
+- Which of a cell's soundings `CELL` lists as superseded, and by what, and which as withdrawn. What
+  `SURVEYS` lists and the log says.
 - That a refused request spoils a load and closes a cursor, and that a cursor outlasts later changes.
-- That `SUBMIT`, `COMMIT` and `DISCARD` happen whole or not at all, and last once they're confirmed,
-  through crashes, power failures, full disks and failed syncs, and that `SURVEYS` waits for them.
+- That `SUBMIT`, `COMMIT`, `DISCARD` and `WITHDRAW` happen whole or not at all, and last once they're
+  confirmed, through crashes, power failures, full disks and failed syncs, and that `SURVEYS` waits
+  for them.
 - Clients that act at once, a cell with a long history, and the largest surveys and corridors
-  (test/largest.py).
+  (test/largest.py and test/largest_correction.py).
+- That data from before surveys could be withdrawn still opens (test/old_data.py).
 - That a full server answers all the clients that it let in (test/crowd.py), and that open cursors
   don't keep discarded surveys in memory (test/discarded.py).
 
@@ -137,6 +156,9 @@ A survey may have a million cells (100 km²), which take about 130 MB of memory 
 that if they're widely scattered. Allow 1 GB more for loading one that large. Saving it holds up other
 clients for a second or two, as does the store's occasional rewrite of it. If memory runs out, a write
 gets `ERR not_saved`, or its connection is reset and the log says why.
+
+Committing a replacement takes about as long as any other commit, and a withdrawal writes only a few
+bytes. A withdrawn survey keeps its memory, and still adds to the time of queries in its cells.
 
 `LEAST` takes corridors of up to 20 million cells, at about two million a second. Each further survey
 of a cell adds about that time again, and `ROUTE` and `REVIEW` slow down in the same way.
@@ -148,6 +170,6 @@ rest `ERR busy`.
 - **main** starts the server, **talk** handles a connection, **protocol** parses requests and **rows**
   writes replies.
 - **load** is the transaction that builds a **survey** on the **grid**, and **state** saves surveys.
-- **supersession** decides what counts in a cell, and **review** finds what gets deeper.
+- **supersession** decides what counts in a cell, and **review** finds what gets deeper or lost.
 - **corridor** finds a route's cells, for a **cursor** or a **summary**. **proofs/corridor** shows
   why it misses none.
