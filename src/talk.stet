@@ -190,15 +190,17 @@ fn Session.fetch(edit self, edit connection: Connection, count: RowCount) {
 }
 
 fn list_surveys(edit connection: Connection, state: State) {
-  entries = state.ever_committed.all().to_list()
-  for (name, entry) in entries {
-    if not state.withdrawals.has(name) { connection.send(rows.survey_row("COMMITTED", entry)) }
+  for row in state.ever_committed.all() {
+    entry = row.value()
+    if state.withdrawals.has(entry.survey.header.name) { continue }
+    connection.send(rows.survey_row("COMMITTED", entry))
   }
 
   for row in state.pending.all() { connection.send(rows.survey_row("PENDING", row.value())) }
 
-  for (name, entry) in entries {
-    revision = state.withdrawals.get(name) else continue
+  for row in state.ever_committed.all() {
+    entry = row.value()
+    revision = state.withdrawals.get(entry.survey.header.name) else continue
     connection.send(rows.survey_row("WITHDRAWN", Entry { ..entry, revision }))
   }
 
