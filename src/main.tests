@@ -602,7 +602,7 @@ test "when a survey is committed and discarded at once, only one happens" {
 
 // ## Withdrawing
 
-test "once a survey is withdrawn, what only it superseded counts, and what only it surveyed is unknown" {
+test "a withdrawn survey supersedes nothing and surveys nothing" {
   with_server(() => {
     commit("shoal 1990-05-01 C 0", ["SOUND 1 1 3 11 1 3"])
     commit("bad 2020-05-01 B 0", ["COVER 0 0 30 10", "SOUND 2 2 9 12 2 9 22 2 9"])
@@ -745,7 +745,7 @@ test "a replacement may be of any date, but no poorer, and only of a committed s
   })
 }
 
-test "a survey counts until its replacement is committed, and withdrawing that doesn't bring it back" {
+test "a survey counts until its replacement is committed, and never comes back" {
   with_server(() => {
     commit("bad 2020-05-01 B 0", ["SOUND 1 1 2"])
     _ = submit("ann", "fix 1990-05-01 B 0 REPLACES bad", ["SOUND 2 2 6"])
@@ -856,8 +856,12 @@ test "a query that races with a replacement sees both of its halves, or neither"
     requests = [("ann", "COMMIT fix 3"), ("bo", "LEAST 0 5 5 15 5")]
     replies = simulate(only: [], () => tasks.map(requests, ((client, line)) => send(client, line)))
     expect replies[0] == "OK revision=4"
-    expect replies[1][..] is "SHALLOWEST 0 0 0 2.00 1.00 1.00 bad 2020-05-01 B\nOK revision=3 surveyed=1 unknown=1"
-      | "SHALLOWEST 10 10 0 6.00 11.00 1.00 fix 2020-05-01 B\nOK revision=4 surveyed=1 unknown=1"
+    expect replies[1]
+      == if revision_in(replies[1]) == 3 {
+        "SHALLOWEST 0 0 0 2.00 1.00 1.00 bad 2020-05-01 B\nOK revision=3 surveyed=1 unknown=1"
+      } else {
+        "SHALLOWEST 10 10 0 6.00 11.00 1.00 fix 2020-05-01 B\nOK revision=4 surveyed=1 unknown=1"
+      }
   })
 }
 
@@ -1170,6 +1174,17 @@ test "the log says who changed what" {
       "revision 6: staff withdrew bar",
       "revision 7: staff withdrew fix",
     ]
+  })
+}
+
+test "the log has a withdrawal whose client gave up waiting for it" {
+  with_server(() => {
+    commit(bar_header, bar_lines)
+    expect send("ann", "CELL 55 5") == "UNKNOWN 50 0\nOK revision=2"  // This signs her in.
+    since = checkpoint()
+    give_up_on("WITHDRAW bar 2")
+    wait(1m)
+    expect since.log_lines().has("revision 3: staff withdrew bar")
   })
 }
 

@@ -122,7 +122,7 @@ pub fn count_lost(state: State, change: Change, cells: [Cell]) -> Int {
 }
 
 // Whether a review says the right thing of a cell that has these verdicts before and after a
-// commit.
+// change.
 spec fn is_foretold(listed: Deepening?, was: Verdict, now: Verdict) -> Bool {
   if listed is some(deepening) {
     was.least()?.sounding.depth == deepening.before.sounding.depth
