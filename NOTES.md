@@ -1,21 +1,21 @@
 # Notes
 
 ## Open questions
-The ticket on withdrawing leaves these to us. Each has the answer that the program gives today.
+The ticket on `NEEDS` leaves these to us. Each has the answer that the program gives today.
 
-- **Should a review list a cell that becomes unknown, but keeps a sounding?** Only if it gets deeper.
-  `LOST` is for a cell that's left with no sounding at all. So withdrawing a cell's only covering
-  survey isn't listed if a spot sounding that's as shallow remains. Queries do then say `UNKNOWN`.
-- **Should anything stop a poorer survey from taking a better one's place in two steps?** Nothing
-  does. `ERR poorer` refuses it as a replacement, but anyone with a token may withdraw the better
-  survey and commit the poorer one.
+- **Is unknown water ever deep enough?** No, by rule 3. `NEEDS` keeps every `UNKNOWN` row, even one
+  whose spot sounding is deeper than the ship needs. So a route over unsurveyed water is still long.
+- **Should one `FETCH` have a limit on the deep water that it passes?** It has none, and needs no
+  token. A route that crosses a large survey thousands of times can keep it working for an hour,
+  while other clients are served.
 
 ## Rules that must always hold
 1. Thinning never loses the shallowest sounding that still counts in a cell.
 2. A poorer survey never removes a shallow point that a better one found, and can't replace it.
-3. Water that nobody has surveyed is always reported as unknown.
+3. Water that nobody has surveyed is always reported as unknown, whatever depth a route needs.
 4. Depths convert exactly, in whole centimeters. Nothing is rounded.
-5. A corridor's answer leaves out no cell that the corridor touches.
+5. A corridor's answer leaves out no cell that the corridor touches, except that `NEEDS` leaves out
+   those that are surveyed and deep enough. A shallower cell is never left out.
 6. An accepted commit or withdrawal deepens, or leaves with no sounding, exactly the cells that its
    review listed, whatever was saved in between.
 7. A survey counts whole or not at all, and a confirmed one is never lost. Once it's committed it may
@@ -23,6 +23,8 @@ The ticket on withdrawing leaves these to us. Each has the answer that the progr
 8. Every depth and every gap is just what it would be if the withdrawn surveys had never been
    committed.
 9. A withdrawal or a replacement happens whole or not at all, and lasts once it's confirmed.
+10. Every row of a `ROUTE` with `NEEDS` is one that it would give without, at the same revision.
+11. A long stretch of deep water doesn't hold up other clients.
 
 ## Other rules
 - A sounding is superseded cell by cell, when a survey of a later date and of the same or better
@@ -36,8 +38,11 @@ The ticket on withdrawing leaves these to us. Each has the answer that the progr
 - Neither a review nor a second person is compulsory.
 - Queries need no token and have no quota. Different addresses take turns at the processor, but
   clients behind one tunnel share an address, and wait behind each other.
-- A `LEAST` runs to its end even if its client closes the connection, since one that has only
-  finished sending, as `nc -N` has, still wants its answer.
+- A `LEAST`, or a `FETCH` that's passing deep water, runs on even if its client closes the
+  connection, since one that has only finished sending, as `nc -N` has, still wants its answer.
+- A `FETCH` stops at its count without looking ahead, so `OK more` may be followed by just `OK end`.
+- A `ROUTE` with a misplaced or second `NEEDS` gets `ERR arguments`, whatever else is wrong with it.
+  A fault in the corridor comes before `bad_depth`.
 - A client may send only a few hundred thousand lines before it reads any reply, so a large load
   that's sent that way needs many soundings on each.
 - A cell that two legs of a route touch is listed, and counted, once for each leg.
@@ -45,6 +50,10 @@ The ticket on withdrawing leaves these to us. Each has the answer that the progr
   even its edge, so a reported sounding may lie up to one cell's diagonal outside it.
 - A point on a cell's west or south edge belongs to that cell.
 - A cell that had no sounding isn't listed as deeper. One that gets shallower isn't listed either.
+- `LOST` is for a cell that's left with no sounding at all. One that becomes unknown but keeps a spot
+  sounding is listed only if it gets deeper, though queries then say `UNKNOWN`.
+- `ERR poorer` only refuses a replacement. Anyone with a token may still withdraw the better survey,
+  and then commit the poorer one.
 - A survey can't be dated after the latest date that it is anywhere on Earth, and needs a sounding.
 - A fraction of a centimeter is refused. Coordinates go up to 10,000 km either way, depths and
   offsets up to 12,000 m, and a half width up to 10 km. A line may have 64 KiB.
