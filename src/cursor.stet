@@ -5,18 +5,36 @@ import ./grid { Cell }
 import ./review { Change }
 import ./rows
 import ./state { State }
-import ./survey { Name }
+import ./supersession { Finding }
+import ./survey { Name, Reading }
 
 pub type Cursor { snapshot: Frozen<State>, source: Source }
   // A client may keep it for ever, so its snapshot mustn't keep a survey that can be discarded.
   claim every name: Name { @snapshot.pending.row(name) is none }
 
-type Source = route(Scan) | review(Review)
+type Source = route(Route) | review(Review)
+
+// With `needs`, the cells that are deep enough get no row.
+data Route { scan: Scan, needs: Reading? }
 
 data Review { change: Change, cells: List<Cell>, fetched: Size = 0 }
 
+// What became of one cell, if there was any left.
+pub type Step = row(Text) | left_out | end
+
+// Whether a ship that needs this depth, if one is given, can be sure of it all over the cell.
+spec fn is_clear(state: State, cell: Cell, needs: Reading?) -> Bool {
+  needs is some(depth) and state.is_surveyed(cell) and every finding: Finding {
+    if state.counts(finding, cell) { finding.sounding.depth.units >= depth.units }
+  }
+}
+
 // Whether it's a route's cursor, and still has to give a row for this cell.
-spec fn Cursor.owes(self, cell: Cell) -> Bool { @source is :route(scan) and scan.owes(cell) }
+spec fn Cursor.owes(self, cell: Cell) -> Bool {
+  @source is :route(route)
+    and route.scan.owes(cell)
+    and not is_clear(@snapshot.value, cell, route.needs)
+}
 
 // Whether it's a review's cursor of this change, and still has to give a row for this cell.
 spec fn Cursor.owes_review(self, change: Change, cell: Cell) -> Bool {
@@ -25,14 +43,15 @@ spec fn Cursor.owes_review(self, change: Change, cell: Cell) -> Bool {
     and any at in list.fetched..list.cells.size { list.cells[at] == cell }
 }
 
-pub fn Cursor.along(state: State, take corridor: Corridor) -> Cursor {
+pub fn Cursor.along(state: State, take corridor: Corridor, needs: Reading?) -> Cursor {
   claim identical(result.snapshot.ever_committed, state.ever_committed)
   claim identical(result.snapshot.withdrawals, state.withdrawals)
   claim every cell: Cell {
-    if (old corridor).touches(cell) { result.owes(cell) }
+    if (old corridor).touches(cell) and not is_clear(state, cell, needs) { result.owes(cell) }
   }
 
-  Cursor { snapshot: Frozen.of(state.without_pending()), source: :route(Scan(corridor)) }
+  route = Route { scan: Scan(corridor), needs }
+  Cursor { snapshot: Frozen.of(state.without_pending()), source: :route(route) }
 }
 
 pub fn Cursor.of_review(state: State, take change: Change, take cells: List<Cell>) -> Cursor {
@@ -48,18 +67,21 @@ pub fn Cursor.of_review(state: State, take change: Change, take cells: List<Cell
   Cursor { snapshot: Frozen.of(state.without_pending()), source: :review(Review { change, cells }) }
 }
 
-pub fn Cursor.next_row(edit self) -> Text? {
+// Goes on by just one cell, so that other clients can be served during a long stretch of deep
+// water.
+pub fn Cursor.advance(edit self) -> Step {
   // A route's row gives the truth about the cell that it names.
   claim before rows.passing_row(passing, verdict) {
     (old @snapshot).agrees_with(verdict, passing.cell)
   }
 
-  // A route's cursor doesn't end until it has given a row for each cell that the corridor touches.
+  // A route's cursor doesn't end until it has given a row for each cell that the corridor touches,
+  // apart from those that are clear.
   claim every cell: Cell {
     if (old self).owes(cell) {
-      result is some(row)
+      result is not :end
         and (@owes(cell) or any rows.passing_row(passing, _) returned written {
-          passing.cell == cell and written == row
+          passing.cell == cell and result == :row(written)
         })
     }
   }
@@ -76,23 +98,25 @@ pub fn Cursor.next_row(edit self) -> Text? {
   // **Reviews.** A review's cursor doesn't end until it has given a row for each of its cells.
   claim every change: Change, cell: Cell {
     if (old self).owes_review(change, cell) {
-      result is some(row)
+      result is :row(row)
         and (@owes_review(change, cell)
           or any rows.review_row(shown, _) returned written { shown == cell and written == row })
     }
   }
 
   match edit @source {
-    :route(scan) => {
-      passing = try scan.next()
-      rows.passing_row(passing, @snapshot.verdict(passing.cell))
+    :route(route) => {
+      passing = route.scan.next() else return :end
+      verdict = @snapshot.verdict(passing.cell)
+      if route.needs is some(depth) and verdict.is_deep_enough(depth) { return :left_out }
+      :row(rows.passing_row(passing, verdict))
     }
     :review(list) => {
-      cell = try list.cells.get(list.fetched)
+      cell = list.cells.get(list.fetched) else return :end
       list.fetched += 1
       deepening = review.deepening_at(@snapshot.value, list.change, cell)
         else panic("the snapshot hasn't changed")
-      rows.review_row(cell, deepening)
+      :row(rows.review_row(cell, deepening))
     }
   }
 }

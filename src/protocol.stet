@@ -22,12 +22,12 @@ pub type Request =
   | surveys
   | cell(Point)
   | least(Corridor)
-  | route(Corridor)
+  | route(corridor: Corridor, needs: Reading?)
   | fetch(RowCount)
 
 // Anyone may ask about committed surveys. The rest is for those who have signed in.
 pub fn Request.is_public(self) -> Bool {
-  self is :auth(_) | :cell(_) | :least(_) | :route(_) | :fetch(_)
+  self is :auth(_) | :cell(_) | :least(_) | :route(_, _) | :fetch(_)
 }
 
 pub fn parse(line: [u8]) -> Request {
@@ -54,7 +54,7 @@ pub fn parse(line: [u8]) -> Request {
     ["SURVEYS"] => :surveys
     ["CELL", east, north] => :cell(parse_point(east, north))
     ["LEAST", half_width, ..] => :least(parse_corridor(half_width, words[2..]))
-    ["ROUTE", half_width, ..] => :route(parse_corridor(half_width, words[2..]))
+    ["ROUTE", _, ..] => parse_route(words[1..])
     ["FETCH", count] => :fetch(parse_row_count(count))
     [word, ..] if is_command(word) => fail Rejection.arguments
     else => fail Rejection.command
@@ -90,6 +90,14 @@ fn parse_soundings(words: [Str]) -> List<(Point, Reading)> {
     [east, north, reading] = chunk else fail Rejection.arguments
     (parse_point(east, north), parse_reading(reading))
   })
+}
+
+fn parse_route(words: [Str]) -> Request {
+  at = words.find("NEEDS") else return :route(parse_corridor(words[0], words[1..]), none)
+  [half_width, ..] = words[..at] else fail Rejection.arguments
+  [depth] = words[at + 1..] else fail Rejection.arguments
+  if depth == "NEEDS" { fail Rejection.arguments }
+  :route(parse_corridor(half_width, words[1..at]), parse_reading(depth))
 }
 
 fn parse_corridor(half_width: Str, coordinates: [Str]) -> Corridor {

@@ -25,6 +25,24 @@ test "a malformed request is told what's wrong with it" {
     ("ROUTE 10 1 1 2", :arguments),
     ("ROUTE -1 1 1", :bad_width),
     ("ROUTE 10000.01 1 1", :bad_width),
+    ("ROUTE 4 5 5 NEEDS 7.605", :bad_depth),
+    ("ROUTE 4 5 5 NEEDS 12000.01", :bad_depth),
+    ("ROUTE 4 5 5 NEEDS -12000.01", :bad_depth),
+    ("ROUTE 4 5 5 NEEDS deep", :bad_depth),
+    ("ROUTE 4 5 5 NEEDS", :arguments),
+    ("ROUTE 4 5 5 NEEDS 8 9", :arguments),
+    ("ROUTE 4 5 5 NEEDS 8 25 5", :arguments),
+    ("ROUTE 4 5 5 NEEDS 8 NEEDS 9", :arguments),
+    ("ROUTE 4 5 5 NEEDS NEEDS", :arguments),
+    ("ROUTE 4 5 5 25 NEEDS 8", :arguments),
+    ("ROUTE 4 NEEDS 8", :arguments),
+    ("ROUTE 4 NEEDS deep", :arguments),
+    ("ROUTE NEEDS 8", :arguments),
+    ("ROUTE NEEDS 5 5", :arguments),
+    ("ROUTE wide 5 5 NEEDS", :arguments),
+    ("ROUTE wide 5 5 NEEDS deep", :bad_width),
+    ("ROUTE 4 5 5 needs 8", :bad_position),
+    ("LEAST 4 5 5 NEEDS 8", :bad_position),
     ("FETCH 0", :bad_count),
     ("FETCH 10001", :bad_count),
     ("COMMIT bar", :arguments),

@@ -1,7 +1,7 @@
 // Decides which soundings still count in one cell, and so how deep it is. The answer depends on the
 // surveys' dates and qualities, and not on the order in which they were loaded.
 import ./grid { Cell }
-import ./survey { Header, Name, Quality, Sounding, Survey }
+import ./survey { Header, Name, Quality, Reading, Sounding, Survey }
 
 // What one survey found in a cell: its shallowest sounding there, and whether it covers the cell.
 pub data Finding { survey: Header, sounding: Sounding, is_covered: Bool }
@@ -14,6 +14,11 @@ pub fn Verdict.least(self) -> Finding? {
     :surveyed(least) => least
     :unknown(least) => least
   }
+}
+
+// Unknown water is never deep enough, however deep a sounding in it is.
+pub fn Verdict.is_deep_enough(self, needs: Reading) -> Bool {
+  self is :surveyed(least) and least.sounding.depth >= needs
 }
 
 pub spec fn is_from(finding: Finding, survey: Survey, cell: Cell) -> Bool {

@@ -133,9 +133,9 @@ fn Session.respond(
     }
     :cell(point) => explain_cell(edit connection, public_state(), point.cell())
     :least(corridor) => find_least(edit connection, public_state(), corridor)
-    :route(corridor) => {
+    :route(corridor, needs) => {
       snapshot = database.state()
-      @cursor = Cursor.along(snapshot, corridor)
+      @cursor = Cursor.along(snapshot, corridor, needs)
       connection.send("OK revision={snapshot.revision}\n")
     }
     :fetch(count) => @fetch(edit connection, count)
@@ -174,14 +174,21 @@ fn Session.open_review(edit self, edit connection: Connection, proposal: Proposa
 
 fn Session.fetch(edit self, edit connection: Connection, count: RowCount) {
   edit cursor = @cursor else fail Rejection.no_cursor
-  var piece = ""
-  for _ in 0..count {
-    row = cursor.next_row() else {
-      @cursor = none
-      return connection.send("{piece}OK end\n")
+  var piece = "", given = 0
+  while given < count {
+    match cursor.advance() {
+      :row(row) => {
+        piece.add(row)
+        given += 1
+      }
+      // The next row may be a long way off, and earlier replies mustn't wait for it.
+      :left_out => connection.flush()
+      :end => {
+        @cursor = none
+        return connection.send("{piece}OK end\n")
+      }
     }
 
-    piece.add(row)
     if piece.size >= piece_size { connection.send(replace(edit piece, "")) }
     if not tasks.yield_now() { fail listener.EndReason.aborted }
   }
