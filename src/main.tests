@@ -1180,6 +1180,125 @@ test "an offset can take a depth beyond any that a ship may need" {
   })
 }
 
+// Makes the same ten changes as the whole correction above.
+fn reach_revision_10() {
+  commit("lead-line 1931-06-02 C 0", ["COVER 0 0 30 10", "SOUND 5 5 8.2  15 5 3.1  25 5 7.4"])
+  commit("multibeam 2026-09-14 A1 -1.2", ["COVER 0 0 20 10", "SOUND 4 4 9.1 12 6 9.05 17 3 8.85"])
+  commit("spike 2026-12-20 A2 0", ["COVER 20 0 40 10", "SOUND 25 5 1.5  26 6 7.6  35 5 9"])
+  commit("cleaned 2026-12-20 A2 0 REPLACES spike", ["COVER 20 0 30 10", "SOUND 26 6 7.6"])
+  _ = submit("ann", "check 2026-12-28 B 0", ["COVER 10 0 20 10", "SOUND 15 5 7.7"])
+  expect send("ann", "WITHDRAW multibeam 4") == "OK revision=10"
+}
+
+test "a pilot finds the shallow parts of a passage, as its surveys change" {
+  with_server(() => {
+    reach_revision_10()
+
+    // A ship needs 8 m, and its pilot doesn't have to sign in.
+    requests = ["ROUTE 4 5 5 25 5 NEEDS 8", "FETCH 100"]
+    shallows: List<Text> = [
+      "OK revision=10",
+      "DEPTH 10 10 0 3.10 15.00 5.00 lead-line 1931-06-02 C",
+      "DEPTH 20 20 0 7.60 26.00 6.00 cleaned 2026-12-20 A2",
+      "OK end",
+    ]
+    expect send_all("ann", requests) == shallows
+    expect send_anonymously("pilot", requests) == shallows
+
+    // It goes to the centimeter, and neither a superseded nor a withdrawn sounding matters.
+    expect_dialogue(
+      "ann",
+      """
+        > ROUTE 4 25 5 NEEDS 7.6
+        OK revision=10
+        > FETCH 100
+        OK end
+        > ROUTE 4 25 5 NEEDS 7.61
+        OK revision=10
+        > FETCH 100
+        DEPTH 0 20 0 7.60 26.00 6.00 cleaned 2026-12-20 A2
+        OK end
+        """,
+    )
+
+    // Out and back passes the shoal twice.
+    expect_dialogue(
+      "ann",
+      """
+        > ROUTE 4 5 5 25 5 5 5 NEEDS 5
+        OK revision=10
+        > FETCH 1
+        DEPTH 10 10 0 3.10 15.00 5.00 lead-line 1931-06-02 C
+        OK more
+        > FETCH 100
+        DEPTH 30 10 0 3.10 15.00 5.00 lead-line 1931-06-02 C
+        OK end
+        """,
+    )
+
+    // An open cursor doesn't see a later commit, and a new one does.
+    expect_dialogue(
+      "ann",
+      """
+        > ROUTE 4 5 5 25 5 NEEDS 5
+        OK revision=10
+        > COMMIT check 10
+        OK revision=11
+        > FETCH 100
+        DEPTH 10 10 0 3.10 15.00 5.00 lead-line 1931-06-02 C
+        OK end
+        > ROUTE 4 5 5 25 5 NEEDS 5
+        OK revision=11
+        > FETCH 100
+        OK end
+        """,
+    )
+
+    // A bank dries.
+    expect_dialogue(
+      "ann",
+      """
+        > BEGIN bank 2026-12-30 A1 -2
+        OK
+        > COVER 0 0 10 10
+        OK
+        > SOUND 5 5 1.6
+        OK
+        > SUBMIT
+        OK revision=12 covered=1 sounded=1 surveyed=1
+        > COMMIT bank 12
+        OK revision=13
+        > ROUTE 4 5 5 25 5 NEEDS 0
+        OK revision=13
+        > FETCH 100
+        DEPTH 0 0 0 -0.40 5.00 5.00 bank 2026-12-30 A1
+        OK end
+        > ROUTE 4 5 5 25 5 NEEDS -0.4
+        OK revision=13
+        > FETCH 100
+        OK end
+        """,
+    )
+
+    // These are refused.
+    expect_dialogue(
+      "ann",
+      """
+        > ROUTE 4 5 5 25 5 NEEDS 7.605
+        ERR bad_depth
+        > ROUTE 4 5 5 25 5 NEEDS 12000.01
+        ERR bad_depth
+        > ROUTE 4 5 5 25 5 NEEDS
+        ERR arguments
+        > ROUTE 4 NEEDS 8
+        ERR arguments
+        > ROUTE 4 5 5 NEEDS 8 25 5
+        ERR arguments
+        """,
+    )
+  })
+}
+
 // ## Connections
 
 test "anyone may ask about depths, and everything else needs a sign-in" {
