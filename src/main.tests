@@ -1493,6 +1493,13 @@ fn Office.expect_chart(self) {
   expect send_anonymously("pilot", ["LEAST {model.corridor}"])
     == model.least_reply(@chart, @revision)
 
+  // These lie among the model's depths, and shift with each change.
+  for needs_cm in [-4, 0, 4].map(cm => cm + @revision % 4) {
+    route = "ROUTE {model.corridor} NEEDS {model.meters(needs_cm)}"
+    expect send_anonymously("pilot", [route, "FETCH 99"])
+      == ["OK revision={@revision}"] + model.shallow_rows(@chart, needs_cm) + [Text("OK end")]
+  }
+
   requests = model.sea().map(((west, south)) => "CELL {west} {south}")
   lines = send_anonymously("pilot", requests.map(line => line[..]))
   expect lines == model.sea().flat_map(cell => {

@@ -48,7 +48,7 @@ pub fn random_survey(edit rng: random.Rng, name: Str) -> Survey {
   }
 }
 
-fn meters(cm: Int) -> Text {
+pub fn meters(cm: Int) -> Text {
   "{if cm < 0 { "-" } else { "" }}{cm.abs() / 100}.{(cm.abs() % 100).zero_pad(2)}"
 }
 
@@ -172,6 +172,15 @@ const passed: List<(Int, Corner)> = [
 
 pub fn route_rows(chart: [Survey]) -> List<Text> {
   passed.map(((along, cell)) => verdict_row(chart, cell, "{along} {cell.0} {cell.1}"))
+}
+
+// The route's rows for a ship that needs this depth: the unknown cells, and the shallower ones.
+pub fn shallow_rows(chart: [Survey], needs_cm: Int) -> List<Text> {
+  passed
+    .filter(((_, cell)) => {
+      not is_surveyed(chart, cell) or (least(chart, cell) is some(it) and it.cm < needs_cm)
+    })
+    .map(((along, cell)) => verdict_row(chart, cell, "{along} {cell.0} {cell.1}"))
 }
 
 pub fn least_reply(chart: [Survey], revision: Int) -> List<Text> {
