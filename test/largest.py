@@ -47,6 +47,15 @@ def query_corridors(client):
     client.expect(f"ROUTE 10000 {WEST + 5000} {SOUTH + 5000}", "OK revision=4")
     assert client.count_rows("DEPTH") == 1_000_000
 
+    # A corridor that lies inside the survey has only one cell that's shallower than the rest.
+    inside = f"ROUTE 4990 {WEST + 5000} {SOUTH + 5000}"
+    client.expect(f"{inside} NEEDS 11999.49", "OK revision=4")
+    cell = f"{WEST + 7000} {SOUTH + 3000}"
+    point = f"{WEST + 7001}.00 {SOUTH + 3001}.00"
+    client.expect("FETCH 10000", f"DEPTH 0 {cell} 11499.50 {point} new 2020-01-01 A1", "OK end")
+    client.expect(f"ROUTE 10000 {WEST + 5000} {SOUTH + 5000} NEEDS 11999.5", "OK revision=4")
+    assert client.count_rows("DEPTH") == 1_000_000
+
     # Another client is served all through the largest summary.
     middle = SOUTH + 5000
     replies = []
@@ -62,7 +71,6 @@ def query_corridors(client):
     assert served > 10, f"only {served} requests were served during the summary"
 
     shallowest, status = replies
-    point = f"{WEST + 7001}.00 {SOUTH + 3001}.00"
     assert shallowest.endswith(f" 11499.50 {point} new 2020-01-01 A1"), shallowest
     assert status.startswith("OK revision=4 surveyed=1000000 "), status
 
