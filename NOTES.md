@@ -37,7 +37,8 @@ The ticket on `NEEDS` leaves these to us. Each has the answer that the program g
 - The server knows no map projections, so all surveys and routes have to use the same one.
 - Neither a review nor a second person is compulsory.
 - Queries need no token and have no quota. Different addresses take turns at the processor, but
-  clients behind one tunnel share an address, and wait behind each other.
+  clients behind one tunnel share an address, and wait behind each other. Nobody waits for a `FETCH`
+  to end, though: those that run at once share the processor, and each is slower for it.
 - A `LEAST`, or a `FETCH` that's passing deep water, runs on even if its client closes the
   connection, since one that has only finished sending, as `nc -N` has, still wants its answer.
 - A `FETCH` stops at its count without looking ahead, so `OK more` may be followed by just `OK end`.

@@ -30,6 +30,7 @@ pub const options: listener.Options = listener.Options {
   idle_timeout: 10m,
   request_read_timeout: 1m,
   shutdown_timeout: 10s,
+  queues_new_callers: false,  // Or a newcomer waits 5 s behind a FETCH that passes deep water.
   files_per_connection: 0,
   memory_per_connection: 1 << 20,  // The widest corridor's cursor takes about this much.
 }

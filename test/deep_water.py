@@ -1,0 +1,89 @@
+#!/usr/bin/env python3
+# Other clients are served while several fetches pass more deep water than they could in minutes.
+import threading
+import time
+
+from harness import Client, start_server
+
+REACH = 1000
+
+# Each of these legs has some 25,000 cells, and they nearly fill a line.
+ENDLESS = "ROUTE 900" + " 0 0 1 1" * 8180 + " NEEDS 5"
+
+# The requests below take a fraction of this. The listener may hold a new client for 5 s.
+PATIENCE = 4
+
+
+def commit_deep_survey(client):
+    client.expect("BEGIN deep 2020-01-01 A1 0", "OK")
+    client.expect(f"COVER {-REACH} {-REACH} {REACH} {REACH}", "OK")
+    for east in range(-REACH, REACH, 10):
+        soundings = (f"{east} {north} 30" for north in range(-REACH, REACH, 10))
+        client.expect("SOUND " + " ".join(soundings), "OK")
+    client.expect("SUBMIT", "OK revision=1 covered=40000 sounded=40000 surveyed=40000")
+    client.expect("COMMIT deep 1", "OK revision=2")
+
+
+def promptly(visit):
+    began = time.monotonic()
+    result = visit()
+    seconds = time.monotonic() - began
+    assert seconds < PATIENCE, f"{visit.__name__} took {seconds:.1f} s"
+    return result
+
+
+def begin_endless_fetch():
+    """Returns a thread that ends when the fetch does."""
+    client = Client(signs_in=False)
+    client.expect(ENDLESS, "OK revision=2")
+    client.send("FETCH 1")
+    fetch = threading.Thread(target=client.stream.readline, daemon=True)
+    fetch.start()
+    return fetch
+
+
+def summarize():
+    *_, status = Client(signs_in=False).ask("LEAST 3000 0 0")
+    assert status.startswith("OK revision=2 surveyed=40000 "), status
+
+
+def send_ahead():
+    """A reply doesn't wait for the fetch that was sent behind its request."""
+    client = Client(signs_in=False)
+    client.send(f"{ENDLESS}\nFETCH 1")
+    assert client.read_reply(ENDLESS) == ["OK revision=2"]
+
+
+def commit_wreck():
+    client = Client()
+    client.expect("BEGIN wreck 2021-01-01 D 0", "OK")
+    client.expect("SOUND 505 5 2", "OK")
+    client.expect("SUBMIT", "OK revision=3 covered=0 sounded=1 surveyed=0")
+    client.expect("REVIEW wreck", "OK revision=3 deeper=0")
+    client.expect("COMMIT wreck 3", "OK revision=4")
+
+
+def find_wreck():
+    client = Client(signs_in=False)
+    client.expect("ROUTE 100 -800 5 800 5 NEEDS 5", "OK revision=4")
+    client.expect("FETCH 9", "DEPTH 1305 500 0 2.00 505.00 5.00 wreck 2021-01-01 D", "OK end")
+
+
+server = start_server()
+try:
+    commit_deep_survey(Client())
+
+    # A listener only holds newcomers back once it has been busy for some seconds.
+    fetches = [begin_endless_fetch()]
+    time.sleep(6)
+    for _ in range(4):
+        fetches.append(promptly(begin_endless_fetch))
+        promptly(summarize)
+    for visit in [send_ahead, commit_wreck, find_wreck]:
+        promptly(visit)
+
+    # They keep passing the wreck's cell, but it was committed after they were opened.
+    time.sleep(2)
+    assert all(fetch.is_alive() for fetch in fetches), "a fetch ended"
+finally:
+    server.kill()
