@@ -50,6 +50,17 @@ pub fn Cursor.along(state: State, take corridor: Corridor, needs: Reading?) -> C
     if (old corridor).touches(cell) and not is_clear(state, cell, needs) { result.owes(cell) }
   }
 
+  claim result.source is :route(opened) and opened.needs == needs
+
+  // A ship is never sent over unknown water, or over a sounding that it would touch, unwarned.
+  claim every cell: Cell, finding: Finding {
+    is_shoal =
+      state.counts(finding, cell) and needs is some(depth) and finding.sounding.depth < depth
+    if (old corridor).touches(cell) and (is_shoal or not state.is_surveyed(cell)) {
+      result.owes(cell)
+    }
+  }
+
   route = Route { scan: Scan(corridor), needs }
   Cursor { snapshot: Frozen.of(state.without_pending()), source: :route(route) }
 }
@@ -74,6 +85,20 @@ pub fn Cursor.advance(edit self) -> Step {
   claim before rows.passing_row(passing, verdict) {
     (old @snapshot).agrees_with(verdict, passing.cell)
   }
+
+  // A route's row is for the scan's next cell, whatever depth is needed, and that cell isn't clear.
+  claim Scan.next.calls.size <= 1
+  claim before rows.passing_row(passing, _) {
+    Scan.next returned some(passing)
+      and old @source is :route(route)
+      and not is_clear((old @snapshot).value, passing.cell, route.needs)
+  }
+
+  claim if old @source is :route(_) and result is :row(row) {
+    any rows.passing_row(_, _) returned written { written == row }
+  }
+
+  claim if old @source is :route(was) { @source is :route(now) and now.needs == was.needs }
 
   // A route's cursor doesn't end until it has given a row for each cell that the corridor touches,
   // apart from those that are clear.
