@@ -1,7 +1,8 @@
 # Least Depth Along Passage
 A sounding database server. Hydrographers load depth surveys, review where each would make the water
 deeper, and commit it. One that turns out wrong can be withdrawn or replaced. Anyone can ask for the
-shallowest known point in a corridor, or for every least depth and unsurveyed gap along it.
+shallowest known point in a corridor, for every least depth and unsurveyed gap along it, or for just
+the places that may be too shallow for a ship.
 
     stet build
     export TOKEN=$(od -An -N16 -tx1 /dev/urandom | tr -d ' ')
@@ -54,6 +55,12 @@ survey made on 1.2 m of tide replaces part of a lead-line survey.
     DEPTH 20 20 0 7.40 25.00 5.00 lead-line 1931-06-02 C
     UNKNOWN 30 30 0
     OK end
+    > ROUTE 4 5 5 35 5 NEEDS 7.65
+    OK revision=4
+    > FETCH 100
+    DEPTH 20 20 0 7.40 25.00 5.00 lead-line 1931-06-02 C
+    UNKNOWN 30 30 0
+    OK end
 
 ## What counts
 The sea is divided into 10 m cells, on one flat grid such as a UTM zone. A survey *surveys* a cell
@@ -87,6 +94,7 @@ reading, and a minute later it closes the connection.
 |-|-|
 | `LEAST half-width east north …` | Gives `SHALLOWEST along cell sounding`, if there's any sounding, and counts the cells. **Unless `unknown=0`, the corridor may be shallower.** |
 | `ROUTE half-width east north …` | Opens a cursor of `DEPTH along cell sounding` and `UNKNOWN along cell [sounding]`, for each cell that the corridor touches, in order along the route. |
+| `ROUTE … NEEDS depth` | The same, without the `DEPTH` rows of `depth` or more. **Every `UNKNOWN` row stays,** even if its sounding is deep. `depth` is below the common level, so work in your own tide and clearance. It may be zero or negative. |
 | `FETCH count` | Gives up to 10,000 rows, and `OK more` or `OK end`. A cursor doesn't see later changes, and any `ERR` closes it. |
 | `CELL east north` | Gives that cell's `DEPTH` or `UNKNOWN`, and each survey's sounding as `COUNTS` or `SUPERSEDED`. Those end with `covered` or `spot`, and then `by=survey` if it's superseded. Each withdrawn survey's sounding follows, as `WITHDRAWN`. |
 
@@ -107,10 +115,16 @@ Here a committed survey is one that hasn't been withdrawn.
 - **Withdrawn surveys.** A cell has the same least depth, and is known or unknown, just as in a
   database to which they were never committed.
 - **Exact depths.** A kept depth is the reading plus the offset from `BEGIN`, to the centimeter.
-- **Corridors.** A route's cursor doesn't end until it has given every cell that's within the half
-  width of any point of the route. `LEAST` gives a sounding that counts, none that counts in those
-  cells is shallower, and it reports `unknown=0` only if they've all been surveyed. It's only tested
-  that no other cells are included, and that their order, distances and exact counts are right.
+- **Corridors.** Without `NEEDS`, a route's cursor doesn't end until it has given every cell that's
+  within the half width of any point of the route. `LEAST` gives a sounding that counts, none that
+  counts in those cells is shallower, and it reports `unknown=0` only if they've all been surveyed.
+  It's only tested that no other cells are included, and that their order, distances and exact counts
+  are right.
+- **The depth needed.** With `NEEDS`, the cursor doesn't end until it has given each of those cells
+  that's unknown, or has a shallower sounding that counts. It gives no surveyed cell that's deep
+  enough, and each row has its cell's true least depth. It's only tested that the rows have the same
+  order and distances as without `NEEDS`, that a cell still comes once for each leg, and that `FETCH`
+  counts only the rows that it gives.
 - **Reviews.** Whatever is saved between a review and a commit or a withdrawal that's accepted with
   its revision, that deepens, or leaves with no sounding, exactly the cells that the review picked,
   from and to the depths that it found. Its cursor doesn't end until it has given a row for each of
@@ -147,6 +161,7 @@ The rest is only tested:
   for them.
 - Clients that act at once, a cell with a long history, and the largest surveys and corridors
   (test/largest.py and test/largest_correction.py).
+- That other clients are served during a long stretch of deep water (test/deep_water.py).
 - That data from before surveys could be withdrawn still opens (test/old_data.py).
 - That a full server answers all the clients that it let in (test/crowd.py), and that open cursors
   don't keep discarded surveys in memory (test/discarded.py).
@@ -162,6 +177,9 @@ bytes. A withdrawn survey keeps its memory, and still adds to the time of querie
 
 `LEAST` takes corridors of up to 20 million cells, at about two million a second. Each further survey
 of a cell adds about that time again, and `ROUTE` and `REVIEW` slow down in the same way.
+
+With `NEEDS`, a `FETCH` passes deep water at about a million cells a second, and has no limit. It
+doesn't reply until it has its count of rows or the route has ended.
 
 The server lets in one client for each 2 MB of its memory, which `STET_MEMORY` sets, and tells the
 rest `ERR busy`.
