@@ -104,6 +104,10 @@ In a row, *along* is whole meters along the route, *cell* is its southwest corne
 ## What's proved
 Here a committed survey is one that hasn't been withdrawn.
 
+The proofs cover the functions that work out each answer. **The code between those and the client is
+only tested.** It reads a request and its numbers, passes them to the right function with the current
+state, takes a `FETCH`'s rows from the cursor, and writes and sends the reply.
+
 - **Thinning.** Adding a sounding to a load keeps the shallower one in its cell. A cell's least depth
   is a committed sounding that counts, and none that counts is shallower.
 - **Poorer surveys.** A sounding counts unless a later survey that's at least as good surveys its
@@ -118,41 +122,43 @@ Here a committed survey is one that hasn't been withdrawn.
 - **Corridors.** Without `NEEDS`, a route's cursor doesn't end until it has given every cell that's
   within the half width of any point of the route. `LEAST` gives a sounding that counts, none that
   counts in those cells is shallower, and it reports `unknown=0` only if they've all been surveyed.
-  It's only tested that no other cells are included, and that their order, distances and exact counts
-  are right.
+  It's only tested that no other cells are included, and that their order and exact counts are right.
+  Distances along are only tested too, and can be up to a centimeter short for each leg so far.
 - **The depth needed.** With `NEEDS`, the cursor doesn't end until it has given each of those cells
   that's unknown, or has a shallower sounding that counts. It gives no surveyed cell that's deep
   enough, and each row has its cell's true least depth. It's only tested that the rows have the same
   order and distances as without `NEEDS`, that a cell still comes once for each leg, and that `FETCH`
   counts only the rows that it gives.
-- **Reviews.** Whatever is saved between a review and a commit or a withdrawal that's accepted with
-  its revision, that deepens, or leaves with no sounding, exactly the cells that the review picked,
-  from and to the depths that it found. Its cursor doesn't end until it has given a row for each of
-  those cells. It's only tested that the cursor's trimmed copy of the database gives the same depths,
-  that the rows' order and the two counts are right, and which sounding is shown on a tie.
+- **Reviews.** If a commit or a withdrawal is accepted with a review's revision, the cells that get
+  deeper or are left with no sounding are exactly those that the review found, with the depths that it
+  found. That holds whatever was saved in between. A cell isn't listed just for becoming known or
+  unknown. The cursor doesn't end until it has given a row for each listed cell. It works each row out
+  again, and checks as it runs that the cell still belongs on the list. The rows' depths and order,
+  the two counts and which sounding is shown on a tie are only tested.
 - **Changes.** A submit, a commit, a discard or a withdrawal acts on one whole survey under a new
   revision, and changes no other, except that a replacement's commit also withdraws its survey.
-- **Refusals.** A pending survey's commit is turned down exactly when its revision is from before the
-  submit or hasn't come yet, or a survey that shares a sounded cell was committed or withdrawn after
-  it. So is a committed survey's withdrawal, going by its commit in place of its submit. A
-  replacement is also turned down if it's poorer than its survey, or that couldn't be withdrawn with
-  the same revision. Which `ERR` is given, and when `BEGIN` and `REVIEW` refuse, are only tested.
+- **Refusals.** Committing a pending survey, or withdrawing a committed one, is turned down exactly
+  when one of these is so. Which `ERR` is given, and when `BEGIN` and `REVIEW` refuse, are only tested.
+  - The revision given hasn't come yet, or is from before the survey's submit (for a withdrawal, its
+    commit).
+  - Since that revision, a survey with a sounding in one of the same cells was committed or withdrawn.
+  - It's the commit of a replacement that's poorer than the old survey, or the old survey couldn't be
+    withdrawn with that revision.
 - Once committed, a survey is never altered or erased, and a withdrawal is never undone. That's also
   checked at each change, as it runs.
 - No survey is saved, withdrawn or reviewed for a connection until the token check has accepted it.
   The check itself is only tested.
 - A cursor's copy of the database has all the commits and withdrawals, and no pending survey.
 
-The proofs begin with a parsed request, and end with the values that are written in a reply. They
-take the store's word for what it holds, and don't rule out a panic or an endless loop. Overflows and
-ranges are checked as the server runs, and a failed check ends that connection. Those about reviews,
-withdrawn surveys and poorer commits suppose that each survey is saved under its own name. That's
-proved of a new database and kept by every change, but isn't checked when older data is opened.
+The proofs take the store's word for what it holds, and don't rule out a panic or an endless loop.
+Overflows and ranges are checked as the server runs, and a failed check ends that connection. The
+proofs about reviews, withdrawn surveys and poorer commits suppose that each survey is saved under its
+own name. That's proved of a new database and kept by every change, but isn't checked when older data
+is opened.
 
 The rest is only tested:
-- Reading requests, passing each to the right function with the current state, and writing and
-  sending numbers and rows. The tests compare the whole server's rows with a plain list of soundings
-  (src/model.tests), and the geometry of whole routes with a second method.
+- That the whole server's rows match a plain list of soundings (src/model.tests), and that whole
+  routes match a second method of finding their cells.
 - Which of a cell's soundings `CELL` lists as superseded, and by what, and which as withdrawn. What
   `SURVEYS` lists and the log says.
 - That a refused request spoils a load and closes a cursor, and that a cursor outlasts later changes.
@@ -161,7 +167,8 @@ The rest is only tested:
   for them.
 - Clients that act at once, a cell with a long history, and the largest surveys and corridors
   (test/largest.py and test/largest_correction.py).
-- That other clients are served during a long stretch of deep water (test/deep_water.py).
+- That other clients are served while a few fetches pass deep water (test/deep_water.py). Enough of
+  them can fill the server, even after their clients have left (REVIEWS.md).
 - That data from before surveys could be withdrawn still opens (test/old_data.py).
 - That a full server answers all the clients that it let in (test/crowd.py), and that open cursors
   don't keep discarded surveys in memory (test/discarded.py).
