@@ -1299,6 +1299,77 @@ test "a pilot finds the shallow parts of a passage, as its surveys change" {
   })
 }
 
+// ## Hidden soundings
+
+// Makes the same three changes as the pilot's passage above. Cells 0 0, 10 0 and 20 0 then have
+// least depths of -0.40, 7.70 and 7.60.
+fn reach_revision_13() {
+  reach_revision_10()
+  expect send("ann", "COMMIT check 10") == "OK revision=11"
+  commit("bank 2026-12-30 A1 -2", ["COVER 0 0 10 10", "SOUND 5 5 1.6"])
+}
+
+test "a review warns of a shoal that would be superseded as it arrives" {
+  with_server(() => {
+    reach_revision_13()
+
+    // The year is mistyped. The soundings of 2 m and 7.6 m would be superseded like the wreck, but
+    // are no shallower than their cells, and the 4 m would count.
+    expect_dialogue(
+      "ann",
+      """
+        > BEGIN wreck 0226-12-31 B 0
+        OK
+        > COVER 0 0 40 10
+        OK
+        > SOUND 5 5 2  15 5 3  25 5 7.6  35 5 4
+        OK
+        > SUBMIT
+        OK revision=14 covered=4 sounded=4 surveyed=4
+        > REVIEW wreck
+        OK revision=14 deeper=0 hidden=1
+        > FETCH 100
+        OK end
+        > DISCARD wreck
+        OK revision=15
+        > BEGIN wreck 2026-12-31 B 0
+        OK
+        > COVER 0 0 40 10
+        OK
+        > SOUND 5 5 2  15 5 3  25 5 7.6  35 5 4
+        OK
+        > SUBMIT
+        OK revision=16 covered=4 sounded=4 surveyed=4
+        > REVIEW wreck
+        OK revision=16 deeper=0
+        > COMMIT wreck 16
+        OK revision=17
+        """,
+    )
+
+    // A replacement is judged with its old survey withdrawn, and a spot sounding can be hidden too.
+    expect_dialogue(
+      "ann",
+      """
+        > BEGIN wreck-2 2016-12-31 B 0 REPLACES wreck
+        OK
+        > COVER 10 0 20 10
+        OK
+        > SOUND 15 5 3.2  25 5 7.59
+        OK
+        > SUBMIT
+        OK revision=18 covered=1 sounded=2 surveyed=1
+        > REVIEW wreck-2
+        OK revision=18 deeper=1 lost=1 hidden=2
+        > FETCH 100
+        DEEPER 10 0 3.00 15.00 5.00 wreck 2026-12-31 B 7.70 15.00 5.00 check 2026-12-28 B
+        LOST 30 0 4.00 35.00 5.00 wreck 2026-12-31 B
+        OK end
+        """,
+    )
+  })
+}
+
 // ## Connections
 
 test "anyone may ask about depths, and everything else needs a sign-in" {
