@@ -1472,12 +1472,13 @@ test "a line that's too long closes the connection" {
 
 // ## A plain model
 
-// A commit, a withdrawal or both, with the revision and the rows of its latest review.
+// A commit, a withdrawal or both, with the revision, rows and hidden count of its latest review.
 data Plan {
   added: model.Survey?,
   removed: model.Survey?,
   reviewed: Int = 0,
   rows: List<Text> = [],
+  hidden: Int = 0,
   is_stale: Bool = false,
 }
 
@@ -1505,6 +1506,10 @@ fn Office.chart_after(self, plan: Plan) -> List<model.Survey> {
   @chart.filter(it => it != plan.removed) + plan.surveys().filter(it => it == plan.added)
 }
 
+fn Office.hidden_count(self, plan: Plan) -> Int {
+  if plan.added is some(survey) { survey.hidden_count(@chart_after(plan)) } else { 0 }
+}
+
 fn Office.submit(edit self, survey: model.Survey) {
   requests = survey.requests()
   expect send_all("ann", requests.map(line => line[..])) == List.filled(requests.size, Text("OK"))
@@ -1517,10 +1522,12 @@ fn Office.submit(edit self, survey: model.Survey) {
 fn Office.review(self, plan: Plan) -> Plan {
   rows = model.review_rows(@chart, @chart_after(plan))
   deeper = rows.count(row => row.starts_with("DEEPER"))
-  ending = if plan.removed is none { "" } else { " lost={rows.size - deeper}" }
+  hidden = @hidden_count(plan)
+  var ending = if plan.removed is none { "" } else { " lost={rows.size - deeper}" }
+  if hidden > 0 { ending.add(" hidden={hidden}") }
   expect send_all("bo", [plan.requests().0, "FETCH 99"])
     == ["OK revision={@revision} deeper={deeper}{ending}"] + rows + [Text("OK end")]
-  Plan { ..plan, reviewed: @revision, rows, is_stale: false }
+  Plan { ..plan, reviewed: @revision, rows, hidden, is_stale: false }
 }
 
 fn Office.carry_out(edit self, index: Int) {
@@ -1540,8 +1547,10 @@ fn Office.carry_out(edit self, index: Int) {
   @revision += 1
   expect send("bo", plan.requests().1) == "OK revision={@revision}"
 
-  // However long ago the review was, the change deepens or empties just what it listed.
+  // However long ago the review was, the change deepens or empties just what it listed, and hides
+  // as many soundings as it said.
   expect model.review_rows(@chart, @chart_after(plan)) == plan.rows
+  expect @hidden_count(plan) == plan.hidden
   @chart = @chart_after(plan)
   if plan.removed is some(survey) { @withdrawn.push(survey) }
   for edit other in @plans {

@@ -119,6 +119,12 @@ pub fn review_rows(before: [Survey], after: [Survey]) -> List<Text> {
   })
 }
 
+// The number of cells in which the survey has a sounding that's shallower than the chart's depth.
+pub fn Survey.hidden_count(self, chart: [Survey]) -> Int {
+  sea()
+    .count(cell => least(chart, cell) is some(given) and @depths(cell).any(it => it.cm < given.cm))
+}
+
 fn is_surveyed(chart: [Survey], cell: Corner) -> Bool { chart.any(it => it.surveys(cell)) }
 
 fn verdict_row(chart: [Survey], cell: Corner, place: Str) -> Text {
