@@ -25,6 +25,8 @@ The ticket on `NEEDS` leaves these to us. Each has the answer that the program g
 9. A withdrawal or a replacement happens whole or not at all, and lasts once it's confirmed.
 10. Every row of a `ROUTE` with `NEEDS` is one that it would give without, at the same revision.
 11. A long stretch of deep water doesn't hold up other clients.
+12. A review counts every cell where the survey's own sounding is shallower than the depth that
+    pilots would be given.
 
 ## Other rules
 - A sounding is superseded cell by cell, when a survey of a later date and of the same or better
@@ -51,6 +53,7 @@ The ticket on `NEEDS` leaves these to us. Each has the answer that the program g
   even its edge, so a reported sounding may lie up to one cell's diagonal outside it.
 - A point on a cell's west or south edge belongs to that cell.
 - A cell that had no sounding isn't listed as deeper. One that gets shallower isn't listed either.
+- `hidden` is only a warning. Its cells get no rows of their own, and it doesn't stop a commit.
 - `LOST` is for a cell that's left with no sounding at all. One that becomes unknown but keeps a spot
   sounding is listed only if it gets deeper, though queries then say `UNKNOWN`.
 - `ERR poorer` only refuses a replacement. Anyone with a token may still withdraw the better survey,

@@ -83,7 +83,7 @@ reading, and a minute later it closes the connection.
 | `COVER west south east north` | Adds a rectangle of whole cells to the coverage. |
 | `SOUND east north depth …` | Adds soundings, and keeps the shallowest in each cell. A negative depth dries. |
 | `SUBMIT`, `ROLLBACK` | Ends the load. `SUBMIT` saves it as pending, and it doesn't count yet. After any `ERR` in a load, it can't be submitted. |
-| `REVIEW name` | Opens a cursor of `DEEPER cell before after`, where those are soundings. Any connection can review. A replacement's review gives the net effect, in the form below. |
+| `REVIEW name` | Opens a cursor of `DEEPER cell before after`, where those are soundings. Any connection can review. A replacement's review gives the net effect, in the form below. Its `OK` ends with `hidden=H` if there are H cells where the survey's own sounding is shallower than the least depth that the cell would have. Those soundings would be superseded as they arrive, so **check the survey's date.** |
 | `REVIEW WITHOUT name` | The same for withdrawing a committed survey. It answers `OK revision=R deeper=D lost=L`, and also has `LOST cell sounding` for each cell that would be left with no sounding. Rows go from west to east, and then from south to north. |
 | `COMMIT name revision` | Makes a pending survey count. Pass the revision from `REVIEW` or `SUBMIT`. It's refused as `stale` if a survey with a sounding in one of the same cells has been committed or withdrawn since. For a replacement, those are the cells of both surveys. |
 | `WITHDRAW name revision` | Makes a committed survey stop counting, **for good**. Pass the revision from `REVIEW WITHOUT`. It's refused as `stale` in the same way, or if the revision is from before the survey's commit. Withdrawing a replacement doesn't bring `old` back. |

@@ -1,4 +1,5 @@
-// Finds where a commit or a withdrawal would make the water deeper, or leave it with no sounding.
+// Finds where a commit or a withdrawal would make the water deeper, or leave it with no sounding,
+// and where a new survey's own soundings would be hidden.
 import ./grid { Cell }
 import ./state { State, findings_tell_all }
 import ./supersession { Finding, Verdict, judge }
@@ -119,6 +120,20 @@ fn Change.sounded_cells(self) -> List<Cell> {
 // Counts those of the cells that would be left with no sounding.
 pub fn count_lost(state: State, change: Change, cells: [Cell]) -> Int {
   cells.count(cell => deepening_at(state, change, cell) is some(it) and it.after is none)
+}
+
+// Counts the cells where the new survey's sounding is shallower than the least depth that they
+// would have, as when a mistyped year has it superseded as it arrives.
+pub fn count_hidden(state: State, change: Change) -> Int {
+  added = change.added else return 0
+  added.soundings.count((cell, _) => is_hidden_at(state, change, cell))
+}
+
+fn is_hidden_at(state: State, change: Change, cell: Cell) -> Bool {
+  added = finding_in(change.added, cell) else return false
+  removed = finding_in(change.removed, cell)?.survey.name
+  judge(findings_after(added, removed, state.findings(cell))).least() is some(least)
+    and added.sounding.depth < least.sounding.depth
 }
 
 // Whether a review says the right thing of a cell that has these verdicts before and after a

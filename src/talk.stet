@@ -169,7 +169,10 @@ fn Session.open_review(edit self, edit connection: Connection, proposal: Proposa
     "deeper={cells.size - lost} lost={lost}"
   }
 
-  connection.send("OK revision={snapshot.revision} {counts}\n")
+  hidden = cores.compute(() => review.count_hidden(snapshot.value, change))
+    else fail listener.EndReason.aborted
+  warning = if hidden > 0 { " hidden={hidden}" } else { "" }
+  connection.send("OK revision={snapshot.revision} {counts}{warning}\n")
   @cursor = Cursor.of_review(snapshot, change, cells)
 }
 
