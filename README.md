@@ -134,7 +134,10 @@ state, takes a `FETCH`'s rows from the cursor, and writes and sends the reply.
   found. That holds whatever was saved in between. A cell isn't listed just for becoming known or
   unknown. The cursor doesn't end until it has given a row for each listed cell. It works each row out
   again, and checks as it runs that the cell still belongs on the list. The rows' depths and order,
-  the two counts and which sounding is shown on a tie are only tested.
+  the `deeper` and `lost` counts and which sounding is shown on a tie are only tested.
+- **Hidden soundings.** If a commit is accepted with a review's revision, `hidden` was exactly the
+  number of cells where the survey's sounding is then shallower than every sounding that counts. That
+  too holds whatever was saved in between.
 - **Changes.** A submit, a commit, a discard or a withdrawal acts on one whole survey under a new
   revision, and changes no other, except that a replacement's commit also withdraws its survey.
 - **Refusals.** Committing a pending survey, or withdrawing a committed one, is turned down exactly

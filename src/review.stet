@@ -3,7 +3,7 @@
 import ./grid { Cell }
 import ./state { State, findings_tell_all }
 import ./supersession { Finding, Verdict, judge }
-import ./survey { Name, Survey }
+import ./survey { Name, Sounding, Survey }
 
 // What a reviewer is thinking of doing.
 pub type Proposal = commit(Name) | withdraw(Name)
@@ -125,15 +125,53 @@ pub fn count_lost(state: State, change: Change, cells: [Cell]) -> Int {
 // Counts the cells where the new survey's sounding is shallower than the least depth that they
 // would have, as when a mistyped year has it superseded as it arrives.
 pub fn count_hidden(state: State, change: Change) -> Int {
+  claim if change.added is some(survey) {
+    result == survey.soundings.count((cell, sounding) => change.would_hide(state, cell, sounding))
+  } else {
+    result == 0
+  }
+
   added = change.added else return 0
   added.soundings.count((cell, _) => is_hidden_at(state, change, cell))
 }
 
+// Whether the cell would have this finding after the change.
+spec fn Change.leaves(self, state: State, finding: Finding, cell: Cell) -> Bool {
+  (state.has_found(finding, cell)
+      and finding.survey.name != finding_in(@removed, cell)?.survey.name)
+    or finding == finding_in(@added, cell)
+}
+
+spec fn Change.would_count(self, state: State, finding: Finding, cell: Cell) -> Bool {
+  @leaves(state, finding, cell) and every other: Finding {
+    if @leaves(state, other, cell) {
+      not other.is_covered
+        or other.survey.date <= finding.survey.date
+        or other.survey.quality.rank < finding.survey.quality.rank
+    }
+  }
+}
+
+spec fn Change.would_hide(self, state: State, cell: Cell, sounding: Sounding) -> Bool {
+  every finding: Finding {
+    if @would_count(state, finding, cell) { sounding.depth < finding.sounding.depth }
+  }
+}
+
 fn is_hidden_at(state: State, change: Change, cell: Cell) -> Bool {
+  claim if change.added?.soundings.get(cell) is some(own) {
+    result == change.would_hide(state, cell, own)
+  }
+
   added = finding_in(change.added, cell) else return false
   removed = finding_in(change.removed, cell)?.survey.name
-  judge(findings_after(added, removed, state.findings(cell))).least() is some(least)
-    and added.sounding.depth < least.sounding.depth
+  findings = findings_after(added, removed, state.findings(cell))
+  prove every finding: Finding { findings.has(finding) == change.leaves(state, finding, cell) }
+  prove every finding in findings {
+    supersession.counts(finding, findings) == change.would_count(state, finding, cell)
+  }
+
+  judge(findings).least() is some(least) and added.sounding.depth < least.sounding.depth
 }
 
 // Whether a review says the right thing of a cell that has these verdicts before and after a
@@ -201,6 +239,76 @@ pub proof fn review_foretells_change(
   findings = reviewed.findings(cell)
   has_least_of(before, cell, was, findings)
   has_least_of(after, cell, now, findings_after(added, removed, findings))
+}
+
+// Whether everything that counts in the cell, and so the depth that's given, is deeper than this.
+spec fn hides(state: State, cell: Cell, sounding: Sounding) -> Bool {
+  every finding: Finding {
+    if state.counts(finding, cell) { sounding.depth < finding.sounding.depth }
+  }
+}
+
+// **Hidden soundings.** Whatever happens between a review and a commit that's accepted with its
+// revision, the review counted just the cells that are then deeper than the survey's own sounding.
+pub proof fn review_counts_hidden_soundings(
+  reviewed: State,
+  before: State,
+  after: State,
+  name: Name,
+  change: Change,
+) {
+  require before.is_valid(), before.follows(reviewed)
+  require was_accepted(:commit(name), reviewed.revision, before, after)
+  require identical(proposed_change(reviewed, :commit(name)), some(change))
+
+  claim after.ever_committed.row(name) is some(entry)
+    and count_hidden(reviewed, change)
+      == entry.survey.soundings.count((cell, sounding) => hides(after, cell, sounding))
+
+  prove identical(proposed_change(before, :commit(name)), some(change))
+
+  survey = change.added else return
+  prove every cell, sounding in survey.soundings {
+    change.would_hide(reviewed, cell, sounding) == hides(after, cell, sounding)
+  } by {
+    foretells_hiding(reviewed, before, after, name, change, cell, sounding)
+  }
+}
+
+proof fn foretells_hiding(
+  reviewed: State,
+  before: State,
+  after: State,
+  name: Name,
+  change: Change,
+  cell: Cell,
+  sounding: Sounding,
+) {
+  require before.is_valid(), before.follows(reviewed)
+  require was_accepted(:commit(name), reviewed.revision, before, after)
+  require identical(proposed_change(before, :commit(name)), some(change)), change.sounds(cell)
+
+  claim change.would_hide(reviewed, cell, sounding) == hides(after, cell, sounding)
+
+  changes_only_its_findings(before, after, :commit(name), reviewed.revision, change, cell)
+  prove every finding: Finding {
+    before.has_found(finding, cell) == reviewed.has_found(finding, cell)
+  }
+
+  prove every finding: Finding {
+    change.leaves(reviewed, finding, cell) == after.has_found(finding, cell)
+  }
+
+  prove every other: Name {
+    if after.ever_committed.row(other) is some(entry) and entry.survey.surveys(cell) {
+      supersession.finding_in(entry.survey.value, cell) is some(finding)
+        and (after.has_found(finding, cell) or after.withdrawals.has(entry.survey.header.name))
+    }
+  }
+
+  prove every finding: Finding {
+    change.would_count(reviewed, finding, cell) == after.counts(finding, cell)
+  }
 }
 
 proof fn changes_only_its_findings(
