@@ -1299,6 +1299,17 @@ test "a pilot finds the shallow parts of a passage, as its surveys change" {
   })
 }
 
+test "a fetch that has left out a million cells answers, and the next goes on from there" {
+  set_time_limit(120s)
+  with_server(() => {
+    soundings = List.filled_by(1000, i => "{20_005 + 10 * i} 5 30").join(" ")
+    commit("channel 2020-01-01 A1 0", ["COVER 20000 0 30000 10", "SOUND {soundings}"])
+    route = "ROUTE 0 20005 5{" 29995 5 20005 5".repeat(750)} 19995 5 NEEDS 5"
+    expect send_anonymously("pilot", [route, "FETCH 100", "FETCH 100"])
+      == ["OK revision=2", "OK more", "UNKNOWN 14985010 19990 0", "OK end"]
+  })
+}
+
 // ## Hidden soundings
 
 // Makes the same three changes as the pilot's passage above. Cells 0 0, 10 0 and 20 0 then have

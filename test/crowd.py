@@ -39,7 +39,7 @@ def ask_all_at_once(clients, requests):
 
 def come_when_full(clients):
     Client(signs_in=False).expect_error("CELL 5 5", "busy")
-    clients.pop().stream.close()
+    clients.pop().close()
     deadline = time.monotonic() + 30
     while (reply := Client(signs_in=False).ask("CELL 5 5"))[0].startswith("ERR busy "):
         assert time.monotonic() < deadline, "the place of the client that left wasn't freed"

@@ -21,9 +21,14 @@ def start_server(**settings):
 
 class Client:
     def __init__(self, signs_in=True):
-        self.stream = socket.create_connection(("127.0.0.1", PORT), timeout=120).makefile("rwb")
+        self.socket = socket.create_connection(("127.0.0.1", PORT), timeout=120)
+        self.stream = self.socket.makefile("rwb")
         if signs_in:
             self.expect(f"AUTH {TOKEN}", "OK")
+
+    def close(self):
+        self.stream.close()
+        self.socket.close()
 
     def send(self, request):
         self.stream.write(request.encode() + b"\n")
@@ -54,6 +59,15 @@ class Client:
     def expect_error(self, request, reason):
         lines = self.ask(request)
         assert lines[0].startswith(f"ERR {reason} "), f"{request[:60]} gave {lines[:3]}"
+
+    def load_square(self, name, side, west=0, south=0, depth=10, ending="2020-01-01 A1 0"):
+        """Loads side by side cells, each with a sounding a meter from its west and south edges."""
+        east, north = west + 10 * side, south + 10 * side
+        self.expect(f"BEGIN {name} {ending}", "OK")
+        self.expect(f"COVER {west} {south} {east} {north}", "OK")
+        for x in range(west + 1, east, 10):
+            soundings = (f"{x} {y} {depth}" for y in range(south + 1, north, 10))
+            self.expect("SOUND " + " ".join(soundings), "OK")
 
     def count_rows(self, kind):
         """Fetches all of the cursor, and counts its rows of that kind."""

@@ -1,0 +1,51 @@
+#!/usr/bin/env python3
+# Fetches whose clients have gone don't keep the server full.
+import socket
+import struct
+import time
+
+from harness import Client, start_server
+
+MEMORY = "64M"
+SLOTS = 32
+
+# This has some 400 million deep cells, and no other.
+ENDLESS = "ROUTE 900" + " 0 0 1 1" * 8180 + " NEEDS 5"
+
+# A million cells for each slot take about half a minute, and the whole routes would take hours.
+PATIENCE = 240
+
+
+def fetch_and_leave(resets):
+    client = Client(signs_in=False)
+    client.expect(ENDLESS, "OK revision=2")
+    client.send("FETCH 1")
+    if resets:
+        client.socket.setsockopt(socket.SOL_SOCKET, socket.SO_LINGER, struct.pack("ii", 1, 0))
+    client.close()
+
+
+def wait_for_a_slot():
+    deadline = time.monotonic() + PATIENCE
+    while (reply := Client(signs_in=False).ask("CELL 5 5"))[0].startswith("ERR busy "):
+        assert time.monotonic() < deadline, "the server is still busy, though its clients have gone"
+        time.sleep(1)
+    assert reply == [
+        "DEPTH 0 0 30.00 1.00 1.00 deep 2020-01-01 A1",
+        "COUNTS 30.00 1.00 1.00 deep 2020-01-01 A1 covered",
+        "OK revision=2",
+    ], reply
+
+
+server = start_server(STET_MEMORY=MEMORY)
+try:
+    loader = Client()
+    loader.load_square("deep", 200, west=-1000, south=-1000, depth=30)
+    loader.expect("SUBMIT", "OK revision=1 covered=40000 sounded=40000 surveyed=40000")
+    loader.expect("COMMIT deep 1", "OK revision=2")
+    loader.close()
+    for index in range(SLOTS):
+        fetch_and_leave(resets=index % 2 == 0)
+    wait_for_a_slot()
+finally:
+    server.kill()
