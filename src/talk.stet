@@ -26,6 +26,10 @@ const max_line_size = 64 << 10
 // A long reply is sent in pieces of about this size, so that it fits in a connection's memory.
 const piece_size = 16 << 10
 
+// A client that has left can look like one that's waiting, so a fetch answers once it has left out
+// this many cells.
+const max_left_out = 1_000_000
+
 pub const options: listener.Options = listener.Options {
   idle_timeout: 10m,
   request_read_timeout: 1m,
@@ -177,6 +181,9 @@ fn Session.open_review(edit self, edit connection: Connection, proposal: Proposa
 }
 
 fn Session.fetch(edit self, edit connection: Connection, count: RowCount) {
+  // However long its route is, a fetch soon gives its connection back.
+  claim Cursor.advance.calls.size <= count + max_left_out
+
   edit cursor = @cursor else fail Rejection.no_cursor
   var piece = "", given = 0
   while given < count {

@@ -16,18 +16,24 @@ ENDLESS = "ROUTE 900" + " 0 0 1 1" * 8180 + " NEEDS 5"
 PATIENCE = 240
 
 
-def fetch_and_leave(resets):
-    client = Client(signs_in=False)
+def fetch_and_leave(resets, fetches=1):
+    client = wait_for_a_slot()
     client.expect(ENDLESS, "OK revision=2")
-    client.send("FETCH 1")
+    client.send("\n".join(["FETCH 1"] * fetches))
     if resets:
         client.socket.setsockopt(socket.SOL_SOCKET, socket.SO_LINGER, struct.pack("ii", 1, 0))
     client.close()
 
 
 def wait_for_a_slot():
+    """Returns the client that got it."""
     deadline = time.monotonic() + PATIENCE
-    while (reply := Client(signs_in=False).ask("CELL 5 5"))[0].startswith("ERR busy "):
+    while True:
+        client = Client(signs_in=False)
+        reply = client.ask("CELL 5 5")
+        if not reply[0].startswith("ERR busy "):
+            break
+        client.close()
         assert time.monotonic() < deadline, "the server is still busy, though its clients have gone"
         time.sleep(1)
     assert reply == [
@@ -35,6 +41,12 @@ def wait_for_a_slot():
         "COUNTS 30.00 1.00 1.00 deep 2020-01-01 A1 covered",
         "OK revision=2",
     ], reply
+    return client
+
+
+def wait_for_every_slot():
+    for client in [wait_for_a_slot() for _ in range(SLOTS)]:
+        client.close()
 
 
 server = start_server(STET_MEMORY=MEMORY)
@@ -46,6 +58,11 @@ try:
     loader.close()
     for index in range(SLOTS):
         fetch_and_leave(resets=index % 2 == 0)
-    wait_for_a_slot()
+    wait_for_every_slot()
+
+    # Nor can a client keep its slot by sending all of its fetches ahead.
+    for resets in [False, True]:
+        fetch_and_leave(resets, fetches=1000)
+    wait_for_every_slot()
 finally:
     server.kill()
