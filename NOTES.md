@@ -1,13 +1,7 @@
 # Notes
 
 ## Open questions
-The ticket on `NEEDS` leaves these to us. Each has the answer that the program gives today.
-
-- **Is unknown water ever deep enough?** No, by rule 3. `NEEDS` keeps every `UNKNOWN` row, even one
-  whose spot sounding is deeper than the ship needs. So a route over unsurveyed water is still long.
-- **Should one `FETCH` have a limit on the deep water that it passes?** It has none, and needs no
-  token. A route that crosses a large survey thousands of times can keep it working for an hour,
-  while other clients are served.
+None.
 
 ## Rules that must always hold
 1. Thinning never loses the shallowest sounding that still counts in a cell.
@@ -27,6 +21,8 @@ The ticket on `NEEDS` leaves these to us. Each has the answer that the program g
 11. A long stretch of deep water doesn't hold up other clients.
 12. A review counts every cell where the survey's own sounding is shallower than the depth that
     pilots would be given.
+13. However a route's fetches are cut up, together they give the same rows in the same order, and
+    `OK end` comes only after the last.
 
 ## Other rules
 - A sounding is superseded cell by cell, when a survey of a later date and of the same or better
@@ -41,9 +37,10 @@ The ticket on `NEEDS` leaves these to us. Each has the answer that the program g
 - Queries need no token and have no quota. Different addresses take turns at the processor, but
   clients behind one tunnel share an address, and wait behind each other. Nobody waits for a `FETCH`
   to end, though: those that run at once share the processor, and each is slower for it.
-- A `LEAST`, or a `FETCH` that's passing deep water, runs on even if its client closes the
-  connection, since one that has only finished sending, as `nc -N` has, still wants its answer.
-- A `FETCH` stops at its count without looking ahead, so `OK more` may be followed by just `OK end`.
+- A `LEAST`, or a `FETCH` that's passing deep water, runs to its answer even if its client closes
+  the connection, since one that has only finished sending, as `nc -N` has, still wants it.
+- A `FETCH` stops at its count, or at its millionth left-out cell, without looking ahead. So
+  `OK more` may be followed by just `OK end`. Those million cells needn't be in one stretch.
 - A `ROUTE` with a misplaced or second `NEEDS` gets `ERR arguments`, whatever else is wrong with it.
   A fault in the corridor comes before `bad_depth`.
 - A client may send only a few hundred thousand lines before it reads any reply, so a large load

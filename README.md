@@ -95,7 +95,7 @@ reading, and a minute later it closes the connection.
 | `LEAST half-width east north …` | Gives `SHALLOWEST along cell sounding`, if there's any sounding, and counts the cells. **Unless `unknown=0`, the corridor may be shallower.** |
 | `ROUTE half-width east north …` | Opens a cursor of `DEPTH along cell sounding` and `UNKNOWN along cell [sounding]`, for each cell that the corridor touches, in order along the route. |
 | `ROUTE … NEEDS depth` | The same, without the `DEPTH` rows of `depth` or more. **Every `UNKNOWN` row stays,** even if its sounding is deep. `depth` is below the common level, so work in your own tide and clearance. It may be zero or negative. |
-| `FETCH count` | Gives up to 10,000 rows, and `OK more` or `OK end`. A cursor doesn't see later changes, and any `ERR` closes it. |
+| `FETCH count` | Gives up to 10,000 rows, and `OK more` or `OK end`. Once it has left out a million cells under `NEEDS`, it answers `OK more` with the rows that it has, even none, and the next goes on from there. **Only `OK end` means that the whole route has been checked.** A cursor doesn't see later changes, and any `ERR` closes it. |
 | `CELL east north` | Gives that cell's `DEPTH` or `UNKNOWN`, and each survey's sounding as `COUNTS` or `SUPERSEDED`. Those end with `covered` or `spot`, and then `by=survey` if it's superseded. Each withdrawn survey's sounding follows, as `WITHDRAWN`. |
 
 In a row, *along* is whole meters along the route, *cell* is its southwest corner, and *sounding* is
@@ -128,7 +128,8 @@ state, takes a `FETCH`'s rows from the cursor, and writes and sends the reply.
   that's unknown, or has a shallower sounding that counts. It gives no surveyed cell that's deep
   enough, and each row has its cell's true least depth. It's only tested that the rows have the same
   order and distances as without `NEEDS`, that a cell still comes once for each leg, and that `FETCH`
-  counts only the rows that it gives.
+  counts only the rows that it gives. One `FETCH` looks at no more than a million cells beyond its
+  count.
 - **Reviews.** If a commit or a withdrawal is accepted with a review's revision, the cells that get
   deeper or are left with no sounding are exactly those that the review found, with the depths that it
   found. That holds whatever was saved in between. A cell isn't listed just for becoming known or
@@ -170,8 +171,10 @@ The rest is only tested:
   for them.
 - Clients that act at once, a cell with a long history, and the largest surveys and corridors
   (test/largest.py and test/largest_correction.py).
-- That other clients are served while a few fetches pass deep water (test/deep_water.py). Enough of
-  them can fill the server, even after their clients have left (REVIEWS.md).
+- That other clients are served while a few fetches pass deep water (test/deep_water.py), and
+  that those whose clients have gone free their places (test/gone.py).
+- That a route gives the same rows, and then `OK end`, however its fetches are cut up
+  (test/long_fetches.py).
 - That data from before surveys could be withdrawn still opens (test/old_data.py).
 - That a full server answers all the clients that it let in (test/crowd.py), and that open cursors
   don't keep discarded surveys in memory (test/discarded.py).
@@ -188,8 +191,8 @@ bytes. A withdrawn survey keeps its memory, and still adds to the time of querie
 `LEAST` takes corridors of up to 20 million cells, at about two million a second. Each further survey
 of a cell adds about that time again, and `ROUTE` and `REVIEW` slow down in the same way.
 
-With `NEEDS`, a `FETCH` passes deep water at about a million cells a second, and has no limit. It
-doesn't reply until it has its count of rows or the route has ended.
+With `NEEDS`, a `FETCH` passes deep water at about a million cells a second, so it answers
+after about a second of work.
 
 The server lets in one client for each 2 MB of its memory, which `STET_MEMORY` sets, and tells the
 rest `ERR busy`.

@@ -185,15 +185,19 @@ fn Session.fetch(edit self, edit connection: Connection, count: RowCount) {
   claim Cursor.advance.calls.size <= count + max_left_out
 
   edit cursor = @cursor else fail Rejection.no_cursor
-  var piece = "", given = 0
-  while given < count {
+  var piece = "", given = 0, left_out = 0
+  while given < count and left_out < max_left_out {
+    invariant Cursor.advance.calls.size == given + left_out
+
     match cursor.advance() {
       :row(row) => {
         piece.add(row)
         given += 1
       }
-      // The next row may be a long way off, and earlier replies mustn't wait for it.
-      :left_out => connection.flush()
+      :left_out => {
+        left_out += 1
+        connection.flush()  // The next row may be far off, and earlier replies mustn't wait for it.
+      }
       :end => {
         @cursor = none
         return connection.send("{piece}OK end\n")

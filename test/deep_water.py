@@ -1,5 +1,5 @@
 #!/usr/bin/env python3
-# Other clients are served while several fetches pass more deep water than they could in minutes.
+# Other clients are served while several routes pass more deep water than they could in minutes.
 import threading
 import time
 
@@ -33,11 +33,16 @@ def promptly(visit):
 
 
 def begin_endless_fetch():
-    """Returns a thread that ends when the fetch does."""
+    """Sends fetches ahead. Returns a thread that ends when one gives anything but OK more."""
     client = Client(signs_in=False)
     client.expect(ENDLESS, "OK revision=2")
-    client.send("FETCH 1")
-    fetch = threading.Thread(target=client.stream.readline, daemon=True)
+    client.send("\n".join(["FETCH 1"] * 1000))
+
+    def read_replies():
+        while client.stream.readline() == b"OK more\n":
+            pass
+
+    fetch = threading.Thread(target=read_replies, daemon=True)
     fetch.start()
     return fetch
 
@@ -84,6 +89,6 @@ try:
 
     # They keep passing the wreck's cell, but it was committed after they were opened.
     time.sleep(2)
-    assert all(fetch.is_alive() for fetch in fetches), "a fetch ended"
+    assert all(fetch.is_alive() for fetch in fetches), "a fetch gave a row, or a route ended"
 finally:
     server.kill()
