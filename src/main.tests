@@ -1378,6 +1378,28 @@ test "a review warns of a shoal that would be superseded as it arrives" {
         OK end
         """,
     )
+
+    // A review still gives its rows after its survey is discarded.
+    expect_dialogue(
+      "ann",
+      """
+        > BEGIN dredged 2027-01-05 B 0
+        OK
+        > COVER 10 0 20 10
+        OK
+        > SOUND 15 5 9
+        OK
+        > SUBMIT
+        OK revision=19 covered=1 sounded=1 surveyed=1
+        > REVIEW dredged
+        OK revision=19 deeper=1
+        > DISCARD dredged
+        OK revision=20
+        > FETCH 100
+        DEEPER 10 0 3.00 15.00 5.00 wreck 2026-12-31 B 9.00 15.00 5.00 dredged 2027-01-05 B
+        OK end
+        """,
+    )
   })
 }
 
