@@ -1,14 +1,48 @@
 #!/usr/bin/env python3
-# A discarded survey's memory is freed, though cursors that were opened meanwhile stay open.
+# A discarded survey's memory is freed, whatever cursors were opened meanwhile and stay open, and
+# they still give their rows.
+import shutil
+
 from harness import Client, start_server
 
 # The server has room for about ten of these surveys.
 MEMORY = "100M"
 COLUMNS, ROWS = 50, 1000
+ROUNDS = 30
+
+ROCK = "2.00 1.00 1.00 rocks 2010-01-01 B"
+LEDGE = "3.00 -9.00 1.00 rocks 2010-01-01 B"
+DEEPER = f"DEEPER 0 0 {ROCK} 5.00 0.00 0.00 draft 2020-01-01 B"
+
+# Each has the rest of the draft's BEGIN, a request, the rest of its OK, and its cursor's rows.
+CURSORS = [
+    ("2020-01-01 B 0", "ROUTE 0 15 5", "", ["UNKNOWN 0 10 0"]),
+    ("2000-01-01 B 0", "REVIEW draft", " deeper=0", []),
+    ("2020-01-01 B 0", "REVIEW draft", " deeper=1", [DEEPER]),
+    (
+        "2020-01-01 B 0 REPLACES rocks",
+        "REVIEW draft",
+        " deeper=1 lost=1",
+        [f"LOST -10 0 {LEDGE}", DEEPER],
+    ),
+    (
+        "2020-01-01 B 0",
+        "REVIEW WITHOUT rocks",
+        " deeper=0 lost=2",
+        [f"LOST -10 0 {LEDGE}", f"LOST 0 0 {ROCK}"],
+    ),
+]
 
 
-def submit_draft(client, revision):
-    client.expect("BEGIN draft 2020-01-01 B 0", "OK")
+def commit_rocks(client):
+    client.expect("BEGIN rocks 2010-01-01 B 0", "OK")
+    client.expect("SOUND 1 1 2  -9 1 3", "OK")
+    client.expect("SUBMIT", "OK revision=1 covered=0 sounded=2 surveyed=0")
+    client.expect("COMMIT rocks 1", "OK revision=2")
+
+
+def submit_draft(client, ending, revision):
+    client.expect(f"BEGIN draft {ending}", "OK")
     client.expect(f"COVER 0 0 {10 * COLUMNS} {10 * ROWS}", "OK")
     for column in range(COLUMNS):
         soundings = (f"{10 * column} {10 * row} 5" for row in range(ROWS))
@@ -18,16 +52,25 @@ def submit_draft(client, revision):
     client.expect("SUBMIT", f"OK revision={revision} {counts}")
 
 
-server = start_server(STET_MEMORY=MEMORY)
-try:
+def discard_under_cursors(ending, request, counts, rows):
     loader = Client()
-    pilots = []
-    for revision in range(1, 60, 2):
-        submit_draft(loader, revision)
-        pilots.append(Client(signs_in=False))
-        pilots[-1].expect("ROUTE 0 5 5", f"OK revision={revision}")
+    commit_rocks(loader)
+    readers = []
+    for revision in range(3, 3 + 2 * ROUNDS, 2):
+        submit_draft(loader, ending, revision)
+        readers.append(Client(signs_in=request.startswith("REVIEW")))
+        readers[-1].expect(request, f"OK revision={revision}{counts}")
         loader.expect("DISCARD draft", f"OK revision={revision + 1}")
-    for pilot in pilots:
-        pilot.expect("FETCH 9", "UNKNOWN 0 0 0", "OK end")
-finally:
-    server.kill()
+    for reader in readers:
+        reader.expect("FETCH 9", *rows, "OK end")
+
+
+for cursor in CURSORS:
+    print(*cursor[:3])
+    server = start_server(STET_MEMORY=MEMORY)
+    try:
+        discard_under_cursors(*cursor)
+    finally:
+        server.kill()
+        server.wait()
+    shutil.rmtree("data")
