@@ -177,7 +177,7 @@ The rest is only tested:
   (test/long_fetches.py).
 - That data from before surveys could be withdrawn still opens (test/old_data.py).
 - That a full server answers all the clients that it let in (test/crowd.py), and that open cursors
-  don't keep discarded surveys in memory (test/discarded.py).
+  don't keep discarded surveys in memory (test/discarded.py and test/reloaded.py).
 
 ## Sizes
 A survey may have a million cells (100 km²), which take about 130 MB of memory once saved, or twice
@@ -187,6 +187,7 @@ gets `ERR not_saved`, or its connection is reset and the log says why.
 
 Committing a replacement takes about as long as any other commit, and a withdrawal writes only a few
 bytes. A withdrawn survey keeps its memory, and still adds to the time of queries in its cells.
+An open review takes about 50 bytes for each row, and keeps no more of a discarded survey.
 
 `LEAST` takes corridors of up to 20 million cells, at about two million a second. Each further survey
 of a cell adds about that time again, and `ROUTE` and `REVIEW` slow down in the same way.

@@ -2,7 +2,7 @@
 // as it was when the cursor was opened.
 import ./corridor { Corridor, Scan }
 import ./grid { Cell }
-import ./review { Change }
+import ./review { Change, Listing }
 import ./rows
 import ./state { State }
 import ./supersession { Finding }
@@ -17,7 +17,7 @@ type Source = route(Route) | review(Review)
 // With `needs`, the cells that are deep enough get no row.
 data Route { scan: Scan, needs: Reading? }
 
-data Review { change: Change, cells: List<Cell>, fetched: Size = 0 }
+data Review { listing: Listing, fetched: Size = 0 }
 
 // What became of one cell, if there was any left.
 pub type Step = row(Text) | left_out | end
@@ -39,8 +39,8 @@ spec fn Cursor.owes(self, cell: Cell) -> Bool {
 // Whether it's a review's cursor of this change, and still has to give a row for this cell.
 spec fn Cursor.owes_review(self, change: Change, cell: Cell) -> Bool {
   @source is :review(list)
-    and identical(list.change, change)
-    and any at in list.fetched..list.cells.size { list.cells[at] == cell }
+    and list.listing.is_of(change)
+    and any at in list.fetched..list.listing.cells.size { list.listing.cells[at] == cell }
 }
 
 pub fn Cursor.along(state: State, take corridor: Corridor, needs: Reading?) -> Cursor {
@@ -65,17 +65,15 @@ pub fn Cursor.along(state: State, take corridor: Corridor, needs: Reading?) -> C
   Cursor { snapshot: Frozen.of(state.without_pending()), source: :route(route) }
 }
 
-pub fn Cursor.of_review(state: State, take change: Change, take cells: List<Cell>) -> Cursor {
-  // `cells` are those that the change deepens in this state.
-  proved require cells == review.deepened_cells(state, change)
-
+pub fn Cursor.of_review(state: State, take listing: Listing) -> Cursor {
   claim identical(result.snapshot.ever_committed, state.ever_committed)
   claim identical(result.snapshot.withdrawals, state.withdrawals)
-  claim every cell: Cell {
-    result.owes_review(old change, cell) == (old cells).has(cell)
+  claim every change: Change, cell: Cell {
+    result.owes_review(change, cell)
+      == ((old listing).is_of(change) and (old listing).cells.has(cell))
   }
 
-  Cursor { snapshot: Frozen.of(state.without_pending()), source: :review(Review { change, cells }) }
+  Cursor { snapshot: Frozen.of(state.without_pending()), source: :review(Review { listing }) }
 }
 
 // Goes on by just one cell, so that other clients can be served during a long stretch of deep
@@ -116,8 +114,8 @@ pub fn Cursor.advance(edit self) -> Step {
   // A review's row gives what it found of the cell that it names, which is the next on its list.
   claim before rows.review_row(cell, deepening) {
     old @source is :review(list)
-      and list.cells.get(list.fetched) == cell
-      and review.deepening_at((old @snapshot).value, list.change, cell) == deepening
+      and list.listing.cells.get(list.fetched) == cell
+      and list.listing.deepening((old @snapshot).value, list.fetched) == deepening
   }
 
   // **Reviews.** A review's cursor doesn't end until it has given a row for each of its cells.
@@ -137,10 +135,10 @@ pub fn Cursor.advance(edit self) -> Step {
       :row(rows.passing_row(passing, verdict))
     }
     :review(list) => {
-      cell = list.cells.get(list.fetched) else return :end
-      list.fetched += 1
-      deepening = review.deepening_at(@snapshot.value, list.change, cell)
+      cell = list.listing.cells.get(list.fetched) else return :end
+      deepening = list.listing.deepening(@snapshot.value, list.fetched)
         else panic("the snapshot hasn't changed")
+      list.fetched += 1
       :row(rows.review_row(cell, deepening))
     }
   }

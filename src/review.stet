@@ -3,7 +3,7 @@
 import ./grid { Cell }
 import ./state { State, findings_tell_all }
 import ./supersession { Finding, Verdict, judge }
-import ./survey { Name, Sounding, Survey }
+import ./survey { Header, Name, Sounding, Survey }
 
 // What a reviewer is thinking of doing.
 pub type Proposal = commit(Name) | withdraw(Name)
@@ -84,8 +84,16 @@ fn deepening_by(added: Finding?, removed: Name?, findings: [Finding]) -> Deepeni
 pub fn deepening_at(state: State, change: Change, cell: Cell) -> Deepening? {
   claim result is none or change.sounds(cell)
 
-  added = finding_in(change.added, cell)
-  removed = finding_in(change.removed, cell)?.survey.name
+  deepening_with(state, finding_in(change.added, cell), change.removed, cell)
+}
+
+fn deepening_with(
+  state: State,
+  added: Finding?,
+  withdrawn: Frozen<Survey>?,
+  cell: Cell,
+) -> Deepening? {
+  removed = finding_in(withdrawn, cell)?.survey.name
   if added is none and removed is none { return none }
   deepening_by(added, removed, state.findings(cell))
 }
@@ -95,7 +103,7 @@ fn finding_in(survey: Frozen<Survey>?, cell: Cell) -> Finding? {
 }
 
 // Returns them from west to east, and then from south to north.
-pub fn deepened_cells(state: State, change: Change) -> List<Cell> {
+fn deepened_cells(state: State, change: Change) -> List<Cell> {
   claim every cell: Cell {
     result.has(cell) == (deepening_at(state, change, cell) is not none)
   }
@@ -115,6 +123,62 @@ fn Change.sounded_cells(self) -> List<Cell> {
     (some(only), none) | (none, some(only)) => only.soundings.keys()
     (none, none) => []
   }
+}
+
+// The cells that a review lists, and what it takes to work out their rows. It may be kept for ever,
+// so it has only an excerpt of the new survey, which can be discarded. The removed one is never
+// erased.
+pub type Listing { pub readonly cells: List<Cell>, added: Excerpt?, removed: Frozen<Survey>? }
+
+// What a survey found in each of a listing's cells. A list of Findings would repeat the header, and
+// could take more memory than the survey.
+data Excerpt { header: Header, marks: List<Mark?> }
+
+data Mark { sounding: Sounding, is_covered: Bool }
+
+fn excerpt_of(survey: Survey, cells: [Cell]) -> Excerpt {
+  marks = cells.map(cell => mark_in(survey, cell))
+  Excerpt { header: survey.header, marks }
+}
+
+fn mark_in(survey: Survey, cell: Cell) -> Mark? {
+  Mark { sounding: try survey.soundings.get(cell), is_covered: survey.coverage.has(cell) }
+}
+
+fn Listing.added_at(self, at: Int) -> Finding? {
+  excerpt = try @added
+  mark = try excerpt.marks[at]
+  Finding { survey: excerpt.header, sounding: mark.sounding, is_covered: mark.is_covered }
+}
+
+// Whether it has all that the change does to its cells.
+pub spec fn Listing.is_of(self, change: Change) -> Bool {
+  identical(@removed, change.removed) and match (@added, change.added) {
+    (some(excerpt), some(survey)) => excerpt.header == survey.header
+      and excerpt.marks.size == @cells.size
+      and every at, cell in @cells { excerpt.marks[at] == mark_in(survey.value, cell) }
+    (none, none) => true
+    else => false
+  }
+}
+
+pub fn Listing.new(state: State, change: Change) -> Listing {
+  claim result.is_of(change)
+  claim every cell: Cell {
+    result.cells.has(cell) == (deepening_at(state, change, cell) is not none)
+  }
+
+  cells = deepened_cells(state, change)
+  added = change.added.map(survey => excerpt_of(survey.value, cells))
+  Listing { cells, added, removed: change.removed }
+}
+
+pub fn Listing.deepening(self, state: State, at: Int) -> Deepening? {
+  claim every change: Change {
+    if @is_of(change) { result == deepening_at(state, change, @cells[at]) }
+  }
+
+  deepening_with(state, @added_at(at), @removed, @cells[at])
 }
 
 // Counts those of the cells that would be left with no sounding.

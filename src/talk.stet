@@ -15,7 +15,7 @@ import ./grid { Cell }
 import ./load { Load }
 import ./protocol { Request, RowCount }
 import ./rejection { Rejection }
-import ./review { Proposal }
+import ./review { Listing, Proposal }
 import ./rows
 import ./state { database, Entry, State }
 import ./summary
@@ -160,11 +160,19 @@ fn Session.open_review(edit self, edit connection: Connection, proposal: Proposa
   // meanwhile.
   claim saved_state.Database.state.calls.size <= 1
 
+  // The cursor's cells are those that the change deepens in the state that it's given.
+  claim before Cursor.of_review(state, listing) {
+    any Listing.new(reviewed, _) returned made {
+      identical(reviewed, state) and identical(made, listing)
+    }
+  }
+
   snapshot = database.state()
   change = review.change_for(snapshot.value, proposal)
   connection.flush()
-  cells = cores.compute(() => review.deepened_cells(snapshot.value, change))
-    else fail listener.EndReason.aborted
+  listing =
+    cores.compute(() => Listing(snapshot.value, change)) else fail listener.EndReason.aborted
+  cells = listing.cells
   counts = if change.removed is none {
     "deeper={cells.size}"
   } else {
@@ -177,7 +185,7 @@ fn Session.open_review(edit self, edit connection: Connection, proposal: Proposa
     else fail listener.EndReason.aborted
   warning = if hidden > 0 { " hidden={hidden}" } else { "" }
   connection.send("OK revision={snapshot.revision} {counts}{warning}\n")
-  @cursor = Cursor.of_review(snapshot, change, cells)
+  @cursor = Cursor.of_review(snapshot, listing)
 }
 
 fn Session.fetch(edit self, edit connection: Connection, count: RowCount) {
