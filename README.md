@@ -168,7 +168,8 @@ The rest is only tested:
 - That a refused request spoils a load and closes a cursor, and that a cursor outlasts later changes.
 - That `SUBMIT`, `COMMIT`, `DISCARD` and `WITHDRAW` happen whole or not at all, and last once they're
   confirmed, through crashes, power failures, full disks and failed syncs, and that `SURVEYS` waits
-  for them.
+  for them. That `SURVEYS` is answered the first time when memory is tight (test/tight.py and
+  test/filling.py).
 - Clients that act at once, a cell with a long history, and the largest surveys and corridors
   (test/largest.py and test/largest_correction.py).
 - That other clients are served while a few fetches pass deep water (test/deep_water.py), and

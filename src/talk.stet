@@ -1,5 +1,6 @@
 // Handles one connection. Each request gets any number of rows, and then one line that begins with
 // OK or ERR. A write gets its OK only once it's safely on disk.
+import backoff { Backoff }
 import cores
 import error
 import net
@@ -260,8 +261,21 @@ fn find_least(edit connection: Connection, state: State, corridor: Corridor) {
 
 // A client whose write got no reply has to be shown how it ended. An empty change waits its turn,
 // and writes nothing. A full disk refuses even that, but the surveys can still be listed then.
+//
+// The store may give any change some of its log to rewrite, which can run out of memory. That has
+// to stop just the attempt, and not the connection. The store puts the rewrite off after two stops.
 fn wait_for_earlier_changes() {
-  _ = save(state => state.revision) catch :not_saved {}
+  var retries = Backoff(max_attempts: 10, first_delay: 10ms)
+  loop {
+    tasks.isolated(() => {
+      _ = save(state => state.revision) catch :not_saved {}
+    }) catch tasks.StopReport(stop) {
+      if stop.reason is :memory and retries.wait() { continue }
+      fail listener.EndReason.stopped(stop.reason)
+    }
+
+    return
+  }
 }
 
 // Runs `apply` as one change, and returns its result once that's on disk.
