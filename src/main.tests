@@ -1116,6 +1116,16 @@ test "every sounding of a long line is kept, and every leg and row of a long rou
   })
 }
 
+test "a straight line is as long with 3,001 waypoints as with two" {
+  with_server(() => {
+    many = List.filled_by(3001, i => "{5 + 2 * i} {5 + 2 * i}").join(" ")
+    for waypoints in ["5 5 6005 6005", many[..]] {
+      expect send_all("bo", ["ROUTE 0 {waypoints}", "FETCH 10000"]).last_items(2)
+        == ["UNKNOWN 8485 6000 6000", "OK end"]
+    }
+  })
+}
+
 test "a refused route isn't answered with the rows of the one before" {
   with_server(() => {
     expect send_all("bo", ["ROUTE 0 5 5 15 5", "ROUTE 0 5 5 15", "FETCH 9"])
