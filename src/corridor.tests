@@ -111,9 +111,9 @@ fn expect_route(
       expect abeam >= latest_cm - 0.000001
       latest_cm = abeam
 
-      // Each leg is measured in whole centimeters, and then the total in whole meters.
+      // This leg is measured in centimeters, earlier ones in micrometers, and the total in meters.
       along_cm = earlier_cm + abeam.clamp(0.0, length_cm(start, end))
-      expect -1.0 < along_cm - F64(100 * passing.along_m) < F64(100 + index + 1)
+      expect -1.0 < along_cm - F64(100 * passing.along_m) < 101.0 + 0.0001 * F64(index)
     }
 
     done += found.size
@@ -176,4 +176,31 @@ test "so does a long route, and a wide one" {
   )
 
   expect_route(route, half_width, (start, end) => spread(start, end, half_width))
+}
+
+// A line of 64 KiB has room for no more waypoints than this.
+const most_waypoints = 16 << 10
+
+test "a distance along is within 10 cm of the true one, however many legs come before" (seed: u64) {
+  var rng = random.new(seed)
+  reach_cm = [1, 3, 300][rng.below(3)]
+  var route: List<(Int, Int)> = [(500, 500)]
+  while route.size < most_waypoints {
+    (x, y) = route[route.size - 1]
+    route.push((x + rng.below(2 * reach_cm + 1) - reach_cm, y + 1 + rng.below(reach_cm)))
+  }
+
+  // A scan of each leg by itself says which of the route's cells are that leg's.
+  var whole = Scan(Corridor(route.map(((x, y)) => point_cm(x, y)), 0)), earlier_cm = 0.0
+  for index in 1..route.size {
+    (start, end) = (route[index - 1], route[index])
+    for own in Scan(Corridor([point_cm(start.0, start.1), point_cm(end.0, end.1)], 0)) {
+      passing = whole.next() else panic("the route has this leg's cells")
+      expect passing.cell == own.cell
+      along_cm = earlier_cm + abeam_cm(start, end, own.cell).clamp(0.0, length_cm(start, end))
+      expect -10.0 < along_cm - F64(100 * passing.along_m) < 110.0
+    }
+
+    earlier_cm += length_cm(start, end)
+  }
 }
