@@ -123,7 +123,7 @@ state, takes a `FETCH`'s rows from the cursor, and writes and sends the reply.
   within the half width of any point of the route. `LEAST` gives a sounding that counts, none that
   counts in those cells is shallower, and it reports `unknown=0` only if they've all been surveyed.
   It's only tested that no other cells are included, and that their order and exact counts are right.
-  Distances along are only tested too, and can be up to a centimeter short for each leg so far.
+  Distances along are only tested too, to be within 10 cm before they're rounded down.
 - **The depth needed.** With `NEEDS`, the cursor doesn't end until it has given each of those cells
   that's unknown, or has a shallower sounding that counts. It gives no surveyed cell that's deep
   enough, and each row has its cell's true least depth. It's only tested that the rows have the same

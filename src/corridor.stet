@@ -142,10 +142,18 @@ fn Rectangle.is_within(self, distance: Int, point: Vector) -> Bool {
   gap.dot(gap) <= distance * distance
 }
 
-// `length` is rounded down, so it's only for measuring progress, and not for deciding on a cell.
+// `length` is rounded down, so it isn't for deciding on a cell, or for adding up a route.
 type Leg { start: Vector, end: Vector, run: Vector, length: Int, half_width: Int }
   claim @run.x == @end.x - @start.x and @run.y == @end.y - @start.y
   claim (@length > 0) == (@start != @end) and @half_width >= 0
+
+const micrometers_per_cm = 10_000
+
+// A request can hold some 16,000 legs, so the sum of these is less than 2 cm short.
+fn Leg.length_um(self) -> Int {
+  (F64(Int(@run.dot(@run))).sqrt() * F64(micrometers_per_cm)).to_int()
+    else panic("it's on the grid")
+}
 
 spec fn Leg.reaches(self, cell: Cell) -> Bool { reaches(@start, @end, @half_width, cell) }
 
@@ -265,7 +273,7 @@ pub type Scan {
   corridor: Corridor,
   leg_index: Int = 0,
   leg: Leg,
-  earlier_legs_cm: Int = 0,
+  earlier_legs_um: Int = 0,
   candidates: Heap<Candidate> = Heap(),
 }
 
@@ -308,7 +316,7 @@ fn Scan.begin_next_leg(edit self) -> Bool {
   }
 
   if @leg_index + 1 == @corridor.leg_count() { return false }
-  @earlier_legs_cm += @leg.length
+  @earlier_legs_um += @leg.length_um()
   @leg_index += 1
   @leg = @corridor.leg(@leg_index)
   @consider(@leg.bounds())
@@ -318,7 +326,7 @@ fn Scan.begin_next_leg(edit self) -> Bool {
 // A cell that lies beyond an end of its leg is passed at that end.
 fn Scan.along_m(self, progress: i128) -> Int {
   on_leg = if @leg.length == 0 { 0 } else { Int(progress / @leg.length).clamp(0, @leg.length) }
-  (@earlier_legs_cm + on_leg) / 100
+  (@earlier_legs_um / micrometers_per_cm + on_leg) / 100
 }
 
 pub Scan is Iterator {
