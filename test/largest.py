@@ -78,6 +78,12 @@ def query_corridors(client):
     client.expect("LEAST 0" + " 1 1 2 2" * 8191, "OK revision=4 surveyed=0 unknown=16381")
 
 
+def mistype_a_year(client):
+    load(client, "typo 0226-01-01 A1 0", "3")
+    client.expect("SUBMIT", "OK revision=5 covered=1000000 sounded=1000000 surveyed=1000000")
+    client.expect("REVIEW typo", "OK revision=5 deeper=0 hidden=1000000")
+
+
 server = start_server()
 try:
     load_surveys(Client())
@@ -86,6 +92,7 @@ try:
     server = start_server()
     go_over_the_limits(Client())
     query_corridors(Client())
+    mistype_a_year(Client())
     server.terminate()
     assert server.wait(30) == 0, "the server didn't stop cleanly"
 finally:
