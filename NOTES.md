@@ -63,11 +63,13 @@ None.
 - Of the surveys that supersede a sounding, `CELL` names the one whose name sorts first, even if that
   has been superseded too.
 - A connection has one cursor, which `ROUTE` or `REVIEW` replaces.
+- If memory is so short that `SURVEYS` can't wait for earlier writes in ten tries, its connection is
+  reset, since its list might not be final.
 - `SUBMIT` ends the load even if it's refused. A load that isn't submitted ends with its connection.
 - An unknown command, a blank line, a wrong token or ten silent minutes closes the connection.
 - Anyone with a token may review, commit or discard any pending survey, and withdraw or replace any
   committed one. The log says who changed what. A replacement's commit is logged as a commit and a
-  withdrawal, under one revision.
+  withdrawal, under one revision. A change that ends in `ERR unsure` may be missing from the log.
 - A `BEGIN` with several faults gets the first of `exists`, `not_committed`, `poorer`, `loading` and
   `future`.
 - Several replacements of one survey may be pending, and only one can be committed. A replacement can

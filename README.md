@@ -11,6 +11,10 @@ the places that may be too shallow for a ship.
 `TOKENS` lists who may load, review and withdraw, as `NAME:TOKEN,…`. There's no TLS, so use a tunnel
 beyond a network that you trust.
 
+Data that's cut short after a crash can open with commits missing. To copy the data safely, stop the
+server with `SIGTERM`, wait for it to exit with 0, and then copy the whole folder. If that copy is
+cut short, the server refuses to open it.
+
 ## An example
 Connect with any TCP client, such as `nc`, and type the lines marked `>`, with your token. A multibeam
 survey made on 1.2 m of tide replaces part of a lead-line survey.
@@ -74,7 +78,8 @@ A request is one line of words. Its reply is any number of rows, and then one li
 `OK` or `ERR reason`. src/rejection.stet lists the reasons, apart from `busy` and `too_long`, which
 close the connection. All lengths are in meters, with up to two decimals. A client may send ahead of
 its replies, but has to read them as it goes. Once a megabyte or so is unread the server stops
-reading, and a minute later it closes the connection.
+reading, and a minute later it closes the connection. A minute's pause in the middle of a line also
+closes it, with no `ERR`.
 
 | After `AUTH token` | |
 |-|-|
@@ -87,7 +92,7 @@ reading, and a minute later it closes the connection.
 | `REVIEW WITHOUT name` | The same for withdrawing a committed survey. It answers `OK revision=R deeper=D lost=L`, and also has `LOST cell sounding` for each cell that would be left with no sounding. Rows go from west to east, and then from south to north. |
 | `COMMIT name revision` | Makes a pending survey count. Pass the revision from `REVIEW` or `SUBMIT`. It's refused as `stale` if a survey with a sounding in one of the same cells has been committed or withdrawn since. For a replacement, those are the cells of both surveys. |
 | `WITHDRAW name revision` | Makes a committed survey stop counting, **for good**. Pass the revision from `REVIEW WITHOUT`. It's refused as `stale` in the same way, or if the revision is from before the survey's commit. Withdrawing a replacement doesn't bring `old` back. |
-| `DISCARD name` | Removes a pending survey. |
+| `DISCARD name` | Removes a pending survey. It goes by name alone, so check `SURVEYS` before repeating one. |
 | `SURVEYS` | Lists the `COMMITTED`, `PENDING` and `WITHDRAWN` surveys. A replacement's row ends with `replaces=old`. Check it if a write got no reply, or `ERR unsure`. It first waits for any write that the server has begun to save. |
 
 | For anyone | |
@@ -99,7 +104,8 @@ reading, and a minute later it closes the connection.
 | `CELL east north` | Gives that cell's `DEPTH` or `UNKNOWN`, and each survey's sounding as `COUNTS` or `SUPERSEDED`. Those end with `covered` or `spot`, and then `by=survey` if it's superseded. Each withdrawn survey's sounding follows, as `WITHDRAWN`. |
 
 In a row, *along* is whole meters along the route, *cell* is its southwest corner, and *sounding* is
-`depth east north survey date quality`.
+`depth east north survey date quality`. A row's date and quality are its sounding's, and `CELL` shows
+what covers the cell.
 
 ## What's proved
 Here a committed survey is one that hasn't been withdrawn.
@@ -191,7 +197,8 @@ bytes. A withdrawn survey keeps its memory, and still adds to the time of querie
 An open review takes about 50 bytes for each row, and keeps no more of a discarded survey.
 
 `LEAST` takes corridors of up to 20 million cells, at about two million a second. Each further survey
-of a cell adds about that time again, and `ROUTE` and `REVIEW` slow down in the same way.
+of a cell adds about that time again, and `ROUTE` and `REVIEW` slow down in the same way. A cell
+with a long history also slows queries of the cells near it.
 
 With `NEEDS`, a `FETCH` passes deep water at about a million cells a second, so it answers
 after about a second of work.
@@ -203,6 +210,7 @@ rest `ERR busy`.
 - **main** starts the server, **talk** handles a connection, **protocol** parses requests and **rows**
   writes replies.
 - **load** is the transaction that builds a **survey** on the **grid**, and **state** saves surveys.
-- **supersession** decides what counts in a cell, and **review** finds what gets deeper or lost.
+- **supersession** decides what counts in a cell, and **review** finds what gets deeper, lost or
+  hidden.
 - **corridor** finds a route's cells, for a **cursor** or a **summary**. **proofs/corridor** shows
   why it misses none.

@@ -1489,6 +1489,15 @@ test "ten silent minutes close the connection, and end its load" {
   })
 }
 
+test "a minute's pause in the middle of a line closes the connection" {
+  with_server(() => {
+    load("ann", "bar 2020-05-01 B 0", ["SOUND 1 1 5"])
+    expect not write_bytes("ann", "SOUND 2 2", 55s).is_closed()
+    reply = write_bytes("ann", "", 10s)
+    expect reply.is_closed() and reply.bytes().is_empty()
+  })
+}
+
 test "a wrong token closes the connection" {
   with_server(() => {
     reply = write_bytes("stranger", "AUTH guess\nAUTH {token}\n", 1s)
