@@ -134,8 +134,9 @@ state, takes a `FETCH`'s rows from the cursor, and writes and sends the reply.
   that's unknown, or has a shallower sounding that counts. It gives no surveyed cell that's deep
   enough, and each row has its cell's true least depth. It's only tested that the rows have the same
   order and distances as without `NEEDS`, that a cell still comes once for each leg, and that `FETCH`
-  counts only the rows that it gives. One `FETCH` looks at no more than a million cells beyond its
-  count.
+  counts only the rows that it gives.
+- **The work of a fetch.** One `FETCH` looks at no more than a million cells beyond its count. That it
+  stops at exactly its millionth left-out cell is only tested.
 - **Reviews.** If a commit or a withdrawal is accepted with a review's revision, the cells that get
   deeper or are left with no sounding are exactly those that the review found, with the depths that it
   found. That holds whatever was saved in between. A cell isn't listed just for becoming known or

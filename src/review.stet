@@ -329,8 +329,6 @@ pub proof fn review_counts_hidden_soundings(
     and count_hidden(reviewed, change)
       == entry.survey.soundings.count((cell, sounding) => hides(after, cell, sounding))
 
-  prove identical(proposed_change(before, :commit(name)), some(change))
-
   survey = change.added else return
   prove every cell, sounding in survey.soundings {
     change.would_hide(reviewed, cell, sounding) == hides(after, cell, sounding)
@@ -355,14 +353,13 @@ proof fn foretells_hiding(
   claim change.would_hide(reviewed, cell, sounding) == hides(after, cell, sounding)
 
   changes_only_its_findings(before, after, :commit(name), reviewed.revision, change, cell)
+
+  // The commit wasn't stale, so the cell's findings are still those that were reviewed.
   prove every finding: Finding {
     before.has_found(finding, cell) == reviewed.has_found(finding, cell)
   }
 
-  prove every finding: Finding {
-    change.leaves(reviewed, finding, cell) == after.has_found(finding, cell)
-  }
-
+  // Each survey that could supersede a finding has one of its own.
   prove every other: Name {
     if after.ever_committed.row(other) is some(entry) and entry.survey.surveys(cell) {
       supersession.finding_in(entry.survey.value, cell) is some(finding)
