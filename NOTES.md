@@ -8,21 +8,17 @@ None.
 2. A poorer survey never removes a shallow point that a better one found, and can't replace it.
 3. Water that nobody has surveyed is always reported as unknown, whatever depth a route needs.
 4. Depths convert exactly, in whole centimeters. Nothing is rounded.
-5. A corridor's answer leaves out no cell that the corridor touches, except that `NEEDS` leaves out
-   those that are surveyed and deep enough. A shallower cell is never left out.
+5. A corridor's answer has every cell that the corridor touches. `NEEDS` leaves out only those that
+   are surveyed and deep enough, and changes no other row. However a route's fetches are cut up, they
+   give the same rows in the same order, and `OK end` comes only after the last.
 6. An accepted commit or withdrawal deepens, or leaves with no sounding, exactly the cells that its
-   review listed, whatever was saved in between.
-7. A survey counts whole or not at all, and a confirmed one is never lost. Once it's committed it may
-   become withdrawn, and is never altered or erased.
+   review listed, whatever was saved in between. The review also counts every cell where the survey's
+   own sounding is shallower than the depth that pilots would be given.
+7. Every change, including a withdrawal or a replacement, happens whole or not at all, and is never
+   lost once it's confirmed. A committed survey may become withdrawn, but is never altered or erased.
 8. Every depth and every gap is just what it would be if the withdrawn surveys had never been
    committed.
-9. A withdrawal or a replacement happens whole or not at all, and lasts once it's confirmed.
-10. Every row of a `ROUTE` with `NEEDS` is one that it would give without, at the same revision.
-11. A long stretch of deep water doesn't hold up other clients.
-12. A review counts every cell where the survey's own sounding is shallower than the depth that
-    pilots would be given.
-13. However a route's fetches are cut up, together they give the same rows in the same order, and
-    `OK end` comes only after the last.
+9. A long stretch of deep water doesn't hold up other clients.
 
 ## Other rules
 - A sounding is superseded cell by cell, when a survey of a later date and of the same or better
