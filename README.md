@@ -168,7 +168,7 @@ own name. That's proved of a new database and kept by every change, but isn't ch
 is opened.
 
 The rest is only tested:
-- That the whole server's rows match a plain list of soundings (src/model.tests), and that whole
+- That the whole server's rows match a plain list of soundings (src/scenes/model.tests), and that whole
   routes match a second method of finding their cells.
 - Which of a cell's soundings `CELL` lists as superseded, and by what, and which as withdrawn. What
   `SURVEYS` lists and the log says.

@@ -1,4 +1,4 @@
-// A plain model of the database, which src/main.tests compares with the server. It keeps every
+// A plain model of the database, which office.tests compares with the server. It keeps every
 // sounding, in centimeters, and calls nothing of the server's.
 import random
 
