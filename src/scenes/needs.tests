@@ -1,6 +1,7 @@
 // Routes for a ship that NEEDS some depth.
 import server/scenarios
 import ./helpers { commit, expect_dialogue, send, send_all, send_anonymously, with_server }
+import ./passage { go_on_to, with_passage }
 
 with scenarios
 
@@ -56,6 +57,115 @@ test "an offset can take a depth beyond any that a ship may need" {
       expect send_all("bo", ["ROUTE 2 5 5 15 5 NEEDS {depth}", "FETCH 9"])
         == ["OK revision=4", "DEPTH 10 10 0 -24000.00 11.00 1.00 high 2020-05-01 B", "OK end"]
     }
+  })
+}
+
+test "a pilot finds the shallow parts of a passage, signed in or not" {
+  with_passage(:multibeam_withdrawn, () => {
+    requests = ["ROUTE 4 5 5 25 5 NEEDS 8", "FETCH 100"]
+    shallows: List<Text> = [
+      "OK revision=10",
+      "DEPTH 10 10 0 3.10 15.00 5.00 lead-line 1931-06-02 C",
+      "DEPTH 20 20 0 7.60 26.00 6.00 cleaned 2026-12-20 A2",
+      "OK end",
+    ]
+    expect send_all("ann", requests) == shallows
+    expect send_anonymously("pilot", requests) == shallows
+  })
+}
+
+test "a depth is needed to the centimeter, and no superseded or withdrawn sounding matters" {
+  with_passage(:multibeam_withdrawn, () => {
+    expect_dialogue(
+      "ann",
+      """
+        > ROUTE 4 25 5 NEEDS 7.6
+        OK revision=10
+        > FETCH 100
+        OK end
+        > ROUTE 4 25 5 NEEDS 7.61
+        OK revision=10
+        > FETCH 100
+        DEPTH 0 20 0 7.60 26.00 6.00 cleaned 2026-12-20 A2
+        OK end
+        """,
+    )
+  })
+}
+
+test "a route that goes out and back passes a shoal twice" {
+  with_passage(:multibeam_withdrawn, () => {
+    expect_dialogue(
+      "ann",
+      """
+        > ROUTE 4 5 5 25 5 5 5 NEEDS 5
+        OK revision=10
+        > FETCH 1
+        DEPTH 10 10 0 3.10 15.00 5.00 lead-line 1931-06-02 C
+        OK more
+        > FETCH 100
+        DEPTH 30 10 0 3.10 15.00 5.00 lead-line 1931-06-02 C
+        OK end
+        """,
+    )
+  })
+}
+
+test "an open cursor still gives a shoal that a later commit removes, and a new one doesn't" {
+  with_passage(:multibeam_withdrawn, () => {
+    expect send("ann", "ROUTE 4 5 5 25 5 NEEDS 5") == "OK revision=10"
+    go_on_to(:check_committed)
+    expect_dialogue(
+      "ann",
+      """
+        > FETCH 100
+        DEPTH 10 10 0 3.10 15.00 5.00 lead-line 1931-06-02 C
+        OK end
+        > ROUTE 4 5 5 25 5 NEEDS 5
+        OK revision=11
+        > FETCH 100
+        OK end
+        """,
+    )
+  })
+}
+
+test "the depth needed may be zero or negative, as over a bank that dries" {
+  with_passage(:bank_committed, () => {
+    expect_dialogue(
+      "ann",
+      """
+        > ROUTE 4 5 5 25 5 NEEDS 0
+        OK revision=13
+        > FETCH 100
+        DEPTH 0 0 0 -0.40 5.00 5.00 bank 2026-12-30 A1
+        OK end
+        > ROUTE 4 5 5 25 5 NEEDS -0.4
+        OK revision=13
+        > FETCH 100
+        OK end
+        """,
+    )
+  })
+}
+
+test "a route is refused if its NEEDS is misplaced, or has no proper depth" {
+  with_passage(:bank_committed, () => {
+    expect_dialogue(
+      "ann",
+      """
+        > ROUTE 4 5 5 25 5 NEEDS 7.605
+        ERR bad_depth
+        > ROUTE 4 5 5 25 5 NEEDS 12000.01
+        ERR bad_depth
+        > ROUTE 4 5 5 25 5 NEEDS
+        ERR arguments
+        > ROUTE 4 NEEDS 8
+        ERR arguments
+        > ROUTE 4 5 5 NEEDS 8 25 5
+        ERR arguments
+        """,
+    )
   })
 }
 

@@ -1,7 +1,8 @@
 // Correcting a committed survey with one that REPLACES it.
 import tasks
 import server/scenarios
-import ./helpers { commit, load, revision_in, send, send_all, submit, with_server }
+import ./helpers { commit, expect_dialogue, load, revision_in, send, send_all, submit, with_server }
+import ./passage { go_on_to, with_passage }
 
 with scenarios
 
@@ -20,6 +21,13 @@ test "a replacement may be of any date, but no poorer, and only of a committed s
     ] {
       expect send_all("ann", ["BEGIN {header}", "ROLLBACK"]).join(",") == replies.join(",")
     }
+  })
+}
+
+test "a replacement that's refused as poorer can be begun again with its survey's quality" {
+  with_passage(:spike_committed, () => {
+    expect send("ann", "BEGIN cleaned 2026-12-20 B 0 REPLACES spike") == "ERR poorer"
+    go_on_to(:cleaned_submitted)
   })
 }
 
@@ -47,6 +55,59 @@ test "a survey counts until its replacement is committed, and never comes back" 
       "WITHDRAWN fix 1990-05-01 B offset=0.00 revision=7 replaces=bad",
       "OK revision=7",
     ]
+  })
+}
+
+test "a replacement removes a false spike, and water that it doesn't cover becomes unknown" {
+  with_passage(:cleaned_submitted, () => {
+    expect_dialogue(
+      "ann",
+      """
+        > REVIEW cleaned
+        OK revision=7 deeper=1 lost=1
+        > FETCH 100
+        DEEPER 20 0 1.50 25.00 5.00 spike 2026-12-20 A2 7.60 26.00 6.00 cleaned 2026-12-20 A2
+        LOST 30 0 9.00 35.00 5.00 spike 2026-12-20 A2
+        OK end
+        """,
+    )
+    go_on_to(:cleaned_committed)
+    expect_dialogue(
+      "ann",
+      """
+        > LEAST 4 5 5 35 5
+        SHALLOWEST 20 20 0 7.60 26.00 6.00 cleaned 2026-12-20 A2
+        OK revision=8 surveyed=3 unknown=1
+        > CELL 25 5
+        DEPTH 20 0 7.60 26.00 6.00 cleaned 2026-12-20 A2
+        COUNTS 7.60 26.00 6.00 cleaned 2026-12-20 A2 covered
+        SUPERSEDED 7.40 25.00 5.00 lead-line 1931-06-02 C covered by=cleaned
+        WITHDRAWN 1.50 25.00 5.00 spike 2026-12-20 A2 covered
+        OK revision=8
+        > CELL 35 5
+        UNKNOWN 30 0
+        WITHDRAWN 9.00 35.00 5.00 spike 2026-12-20 A2 covered
+        OK revision=8
+        """,
+    )
+  })
+}
+
+test "a replaced survey can't be reviewed or replaced again, and its name stays taken" {
+  with_passage(:cleaned_committed, () => {
+    listed = send("ann", "SURVEYS")
+    expect_dialogue(
+      "ann",
+      """
+        > REVIEW WITHOUT spike
+        ERR not_committed
+        > BEGIN again 2026-12-20 A1 0 REPLACES spike
+        ERR not_committed
+        > BEGIN spike 2026-12-20 A2 0
+        ERR exists
+        """,
+    )
+    expect send("ann", "SURVEYS") == listed
   })
 }
 
@@ -101,6 +162,22 @@ test "a replacement's review gives the net effect, in the cells of both surveys"
       "DEEPER 40 0 5.00 42.00 2.00 bad 2020-05-01 B 6.00 43.00 3.00 fix 2020-05-01 B",
       "OK end",
     ]
+  })
+}
+
+test "a replacement's hidden soundings are judged without its old survey, spots included" {
+  with_passage(:wreck_replacement_submitted, () => {
+    expect_dialogue(
+      "ann",
+      """
+        > REVIEW wreck-2
+        OK revision=18 deeper=1 lost=1 hidden=2
+        > FETCH 100
+        DEEPER 10 0 3.00 15.00 5.00 wreck 2026-12-31 B 7.70 15.00 5.00 check 2026-12-28 B
+        LOST 30 0 4.00 35.00 5.00 wreck 2026-12-31 B
+        OK end
+        """,
+    )
   })
 }
 

@@ -1,7 +1,10 @@
 // Reviewing a pending survey, and how long a review stays good.
 import tasks
 import server/scenarios
-import ./helpers { commit, revision_in, send, send_all, send_anonymously, submit, with_server }
+import ./helpers {
+  commit, expect_dialogue, revision_in, send, send_all, send_anonymously, submit, with_server,
+}
+import ./passage { go_on_to, with_passage }
 
 with scenarios
 
@@ -44,6 +47,17 @@ test "on a tie, a review shows the sounding that the cell has after the commit" 
   })
 }
 
+test "a review warns of a shoal that would be superseded as it arrives" {
+  with_passage(:mistyped_wreck_submitted, () => {
+    // The soundings of 2 m and 7.6 m would be superseded like the wreck, but are no shallower than
+    // their cells, and the 4 m would count.
+    expect send_all("ann", ["REVIEW wreck", "FETCH 100"])
+      == ["OK revision=14 deeper=0 hidden=1", "OK end"]
+    go_on_to(:wreck_resubmitted)
+    expect send("ann", "REVIEW wreck") == "OK revision=16 deeper=0"
+  })
+}
+
 type Meanwhile = committed | committed_by_reviewer | discarded | resubmitted | outdone
 
 test "a review's cursor keeps its rows, whatever happens to the survey meanwhile" {
@@ -70,6 +84,21 @@ test "a review's cursor keeps its rows, whatever happens to the survey meanwhile
 
     expect send_all("bo", ["FETCH 9"])
       == ["DEEPER 0 10 6.00 1.00 11.00 old 1990-05-01 C 8.00 2.00 12.00 new 2020-05-01 B", "OK end"]
+  })
+}
+
+test "a review still gives its rows after the reviewer discards its survey" {
+  with_passage(:dredged_submitted, () => {
+    expect send("ann", "REVIEW dredged") == "OK revision=19 deeper=1"
+    go_on_to(:dredged_discarded)
+    expect_dialogue(
+      "ann",
+      """
+        > FETCH 100
+        DEEPER 10 0 3.00 15.00 5.00 wreck 2026-12-31 B 9.00 15.00 5.00 dredged 2027-01-05 B
+        OK end
+        """,
+    )
   })
 }
 

@@ -1,6 +1,7 @@
 // Withdrawing a committed survey, and reviewing that first.
-import server/scenarios
-import ./helpers { commit, send, send_all, send_anonymously, submit, with_server }
+import server/scenarios { kill, start }
+import ./helpers { commit, expect_dialogue, send, send_all, send_anonymously, submit, with_server }
+import ./passage { go_on_to, with_passage }
 
 with scenarios
 
@@ -72,6 +73,28 @@ test "a withdrawal is stale after a commit or a withdrawal in one of its cells, 
   })
 }
 
+test "a refused withdrawal changes nothing" {
+  with_passage(:cleaned_committed, () => {
+    listed = send("ann", "SURVEYS")
+    expect_dialogue(
+      "ann",
+      """
+        > WITHDRAW lead-line 4
+        ERR stale
+        > WITHDRAW multibeam 3
+        ERR stale
+        > WITHDRAW multibeam 9
+        ERR stale
+        > WITHDRAW spike 8
+        ERR not_committed
+        """,
+    )
+    expect send_anonymously("pilot", ["WITHDRAW multibeam 8", "REVIEW WITHOUT multibeam"])
+      == ["ERR sign_in", "ERR sign_in"]
+    expect send("ann", "SURVEYS") == listed
+  })
+}
+
 test "a commit can't remove a shallow point that a withdrawal brought back after its review" {
   with_server(() => {
     commit("wreck 1990-05-01 D 0", ["SOUND 1 1 3"])
@@ -79,6 +102,67 @@ test "a commit can't remove a shallow point that a withdrawal brought back after
     _ = submit("ann", "new 2021-05-01 B 0", ["COVER 0 0 10 10", "SOUND 3 3 9"])
     expect send_all("bo", ["REVIEW new", "WITHDRAW bad 5", "COMMIT new 5", "REVIEW new"])
       == ["OK revision=5 deeper=0", "OK revision=6", "ERR stale", "OK revision=6 deeper=1"]
+  })
+}
+
+test "a review that a withdrawal has made stale is still stale after a restart" {
+  with_passage(:check_submitted, () => {
+    expect send("ann", "REVIEW check") == "OK revision=9 deeper=0"
+    go_on_to(:multibeam_withdrawn)
+
+    // The shoal is back, and `check` would now remove it.
+    expect_dialogue(
+      "ann",
+      """
+        > COMMIT check 9
+        ERR stale
+        > REVIEW check
+        OK revision=10 deeper=1
+        > FETCH 100
+        DEEPER 10 0 3.10 15.00 5.00 lead-line 1931-06-02 C 7.70 15.00 5.00 check 2026-12-28 B
+        OK end
+        """,
+    )
+
+    kill()
+    start([])
+    expect send("bo", "COMMIT check 9") == "ERR stale"
+  })
+}
+
+test "SURVEYS lists the committed, pending and withdrawn surveys in turn, after a restart" {
+  with_passage(:multibeam_withdrawn, () => {
+    kill()
+    start([])
+    expect_dialogue(
+      "bo",
+      """
+        > SURVEYS
+        COMMITTED cleaned 2026-12-20 A2 offset=0.00 revision=8 replaces=spike
+        COMMITTED lead-line 1931-06-02 C offset=0.00 revision=2
+        PENDING check 2026-12-28 B offset=0.00 revision=9
+        WITHDRAWN multibeam 2026-09-14 A1 offset=-1.20 revision=10
+        WITHDRAWN spike 2026-12-20 A2 offset=0.00 revision=8
+        OK revision=10
+        """,
+    )
+  })
+}
+
+test "a withdrawal brings a shoal back, though not for a cursor that's already open" {
+  with_passage(:check_submitted, () => {
+    expect send_anonymously("pilot", ["ROUTE 4 5 5 35 5"]) == ["OK revision=9"]
+    go_on_to(:multibeam_withdrawn)
+    expect_dialogue(
+      "ann",
+      """
+        > LEAST 4 5 5 35 5
+        SHALLOWEST 10 10 0 3.10 15.00 5.00 lead-line 1931-06-02 C
+        OK revision=10 surveyed=3 unknown=1
+        """,
+    )
+    expect send_anonymously("pilot", ["FETCH 100"])[1]
+      == "DEPTH 10 10 0 7.65 17.00 3.00 multibeam 2026-09-14 A1"
   })
 }
 
@@ -111,6 +195,37 @@ test "a withdrawal's review lists the cells that get deeper or lose their soundi
       "LOST 10 10 5.00 12.00 12.00 bad 2020-05-01 B",
       "OK end",
     ]
+  })
+}
+
+test "a withdrawal's review doesn't list a cell that would get shallower" {
+  with_passage(:multibeam_committed, () => {
+    // That's cell 10 0, without the multibeam survey.
+    expect_dialogue(
+      "ann",
+      """
+        > REVIEW WITHOUT multibeam
+        OK revision=4 deeper=1 lost=0
+        > FETCH 100
+        DEEPER 0 0 7.90 4.00 4.00 multibeam 2026-09-14 A1 8.20 5.00 5.00 lead-line 1931-06-02 C
+        OK end
+        """,
+    )
+  })
+}
+
+test "a withdrawal's review doesn't list a cell where the survey is already superseded" {
+  with_passage(:multibeam_committed, () => {
+    expect_dialogue(
+      "ann",
+      """
+        > REVIEW WITHOUT lead-line
+        OK revision=4 deeper=0 lost=1
+        > FETCH 100
+        LOST 20 0 7.40 25.00 5.00 lead-line 1931-06-02 C
+        OK end
+        """,
+    )
   })
 }
 
