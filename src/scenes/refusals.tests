@@ -1,7 +1,7 @@
 // What a refused request does to its connection's load and cursor.
 import server/scenarios { set_disk_fault, write_bytes }
 import ../rejection { Rejection }
-import ./helpers { commit, load, send, send_all, submit, with_server }
+import ./helpers { commit, expect_dialogue, load, send, send_all, submit, with_server }
 
 with scenarios
 
@@ -83,6 +83,29 @@ test "a spoiled load stays spoiled until it ends, and leaves nothing in the next
       == ["ERR arguments", "ERR loading", "ERR spoiled", "OK"]
     load("ann", "bar 2020-05-01 B 0", ["SOUND 1 1 5"])
     expect send("ann", "SUBMIT") == "OK revision=1 covered=0 sounded=1 surveyed=0"
+  })
+}
+
+test "SUBMIT ends a spoiled load, and saves nothing" {
+  with_server(() => {
+    expect_dialogue(
+      "ann",
+      """
+        > BEGIN reef 2026-11-01 A2 0.25
+        OK
+        > SOUND 105 5 4.005
+        ERR bad_depth
+        > SOUND 105 5 4
+        ERR spoiled
+        > SUBMIT
+        ERR spoiled
+        > ROLLBACK
+        ERR no_load
+        > CELL 105 5
+        UNKNOWN 100 0
+        OK revision=0
+        """,
+    )
   })
 }
 
