@@ -3,7 +3,7 @@
 # One more is told that the server is busy, until someone leaves.
 import time
 
-from harness import Client, start_server
+from harness import Client, running_server
 
 # Half of the memory is for connections, at 1 MB each.
 MEMORY = "64M"
@@ -63,12 +63,9 @@ LARGEST = [
     [f"CELL {middle}"] * 2000,
 ]
 
-server = start_server(STET_MEMORY=MEMORY)
-try:
+with running_server(STET_MEMORY=MEMORY):
     clients = [Client(signs_in=index == 0) for index in range(SLOTS)]
     commit_survey(clients[0])
     for requests in LARGEST:
         ask_all_at_once(clients, requests)
     come_when_full(clients)
-finally:
-    server.kill()

@@ -1,9 +1,10 @@
 #!/usr/bin/env python3
 # Other clients are served while several routes pass more deep water than they could in minutes.
+import contextlib
 import threading
 import time
 
-from harness import Client, start_server
+from harness import Client, running_server
 
 REACH = 1000
 
@@ -39,8 +40,9 @@ def begin_endless_fetch():
     client.send("\n".join(["FETCH 1"] * 1000))
 
     def read_replies():
-        while client.stream.readline() == b"OK more\n":
-            pass
+        with contextlib.suppress(ConnectionError):  # The server is killed in mid-fetch.
+            while client.stream.readline() == b"OK more\n":
+                pass
 
     fetch = threading.Thread(target=read_replies, daemon=True)
     fetch.start()
@@ -74,8 +76,7 @@ def find_wreck():
     client.expect("FETCH 9", "DEPTH 1305 500 0 2.00 505.00 5.00 wreck 2021-01-01 D", "OK end")
 
 
-server = start_server()
-try:
+with running_server():
     commit_deep_survey(Client())
 
     # A listener only holds newcomers back once it has been busy for some seconds.
@@ -90,5 +91,3 @@ try:
     # They keep passing the wreck's cell, but it was committed after they were opened.
     time.sleep(2)
     assert all(fetch.is_alive() for fetch in fetches), "a fetch gave a row, or a route ended"
-finally:
-    server.kill()

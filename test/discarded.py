@@ -1,9 +1,7 @@
 #!/usr/bin/env python3
 # A discarded survey's memory is freed, whatever cursors were opened meanwhile and stay open, and
 # they still give their rows.
-import shutil
-
-from harness import Client, start_server
+from harness import Client, erase_data, running_server
 
 # The server has room for about ten of these surveys.
 MEMORY = "100M"
@@ -67,10 +65,6 @@ def discard_under_cursors(ending, request, counts, rows):
 
 for cursor in CURSORS:
     print(*cursor[:3])
-    server = start_server(STET_MEMORY=MEMORY)
-    try:
+    with running_server(STET_MEMORY=MEMORY):
         discard_under_cursors(*cursor)
-    finally:
-        server.kill()
-        server.wait()
-    shutil.rmtree("data")
+    erase_data()

@@ -2,9 +2,8 @@
 # A small server is filled with surveys of drawn sizes, so that some writes are refused or reset.
 # After each one, every small read is answered the first time, and what SURVEYS said of it is final.
 import random
-import shutil
 
-from harness import Client, start_server
+from harness import Client, erase_data, running_server
 
 MEMORY = "64M"
 READS = ["CELL 5 5", "LEAST 20 5 5", "ROUTE 20 5 5 NEEDS 5", "FETCH 100", "SURVEYS"]
@@ -69,14 +68,8 @@ def fill(rng):
 
 
 for seed in range(6):
-    server = start_server(STET_MEMORY=MEMORY)
-    try:
+    with running_server(STET_MEMORY=MEMORY):
         listed = fill(random.Random(seed))
-        server.kill()
-        server.wait()
-        server = start_server(STET_MEMORY=MEMORY)
+    with running_server(STET_MEMORY=MEMORY):
         assert read_all() == listed
-    finally:
-        server.kill()
-        server.wait()
-    shutil.rmtree("data")
+    erase_data()

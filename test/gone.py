@@ -4,7 +4,7 @@ import socket
 import struct
 import time
 
-from harness import Client, start_server
+from harness import Client, running_server
 
 MEMORY = "64M"
 SLOTS = 32
@@ -49,8 +49,7 @@ def wait_for_every_slot():
         client.close()
 
 
-server = start_server(STET_MEMORY=MEMORY)
-try:
+with running_server(STET_MEMORY=MEMORY):
     loader = Client()
     loader.load_square("deep", 200, west=-1000, south=-1000, depth=30)
     loader.expect("SUBMIT", "OK revision=1 covered=40000 sounded=40000 surveyed=40000")
@@ -64,5 +63,3 @@ try:
     for resets in [False, True]:
         fetch_and_leave(resets, fetches=1000)
     wait_for_every_slot()
-finally:
-    server.kill()

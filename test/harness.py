@@ -1,6 +1,8 @@
 # Starts the built server, and talks to it. The test runner sets PROGRAM and PORT.
+import contextlib
 import os
 import secrets
+import shutil
 import socket
 import subprocess
 import time
@@ -9,14 +11,29 @@ PORT = int(os.environ["PORT"])
 TOKEN = secrets.token_hex(16)
 
 
-def start_server(**settings):
+@contextlib.contextmanager
+def running_server(**settings):
+    """Runs the server on the folder "data", and kills it at the end of the block."""
     process = subprocess.Popen(
         [os.environ["PROGRAM"], "--listen", f"127.0.0.1:{PORT}", "--data", "data"],
         env={**os.environ, "TOKENS": f"tester:{TOKEN}", **settings},
         stdout=subprocess.PIPE,
     )
-    assert process.stdout.readline().startswith(b"listening"), "the server didn't start"
-    return process
+    try:
+        assert process.stdout.readline().startswith(b"listening"), "the server didn't start"
+        yield process
+    finally:
+        process.kill()
+        process.wait()
+
+
+def stop_cleanly(server):
+    server.terminate()
+    assert server.wait(30) == 0, "the server didn't stop cleanly"
+
+
+def erase_data():
+    shutil.rmtree("data")
 
 
 class Client:

@@ -3,7 +3,7 @@
 import threading
 import time
 
-from harness import Client, start_server
+from harness import Client, running_server, stop_cleanly
 
 # A survey may have a million cells. These lie where coordinates take the most room.
 SIDE = 1000
@@ -84,16 +84,11 @@ def mistype_a_year(client):
     client.expect("REVIEW typo", "OK revision=5 deeper=0 hidden=1000000")
 
 
-server = start_server()
-try:
+with running_server():
     load_surveys(Client())
-    server.kill()
-    server.wait()
-    server = start_server()
+
+with running_server() as server:
     go_over_the_limits(Client())
     query_corridors(Client())
     mistype_a_year(Client())
-    server.terminate()
-    assert server.wait(30) == 0, "the server didn't stop cleanly"
-finally:
-    server.kill()
+    stop_cleanly(server)

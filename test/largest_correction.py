@@ -1,6 +1,6 @@
 #!/usr/bin/env python3
 # Replaces and withdraws surveys of the largest size in the built server, with a kill after each.
-from harness import Client, start_server
+from harness import Client, running_server
 
 # A survey may have a million cells. These lie where coordinates take the most room.
 SIDE = 1000
@@ -51,9 +51,5 @@ def find_nothing_left(client):
 
 
 for step in [replace, withdraw, find_nothing_left]:
-    server = start_server()
-    try:
+    with running_server():
         step(Client())
-    finally:
-        server.kill()
-        server.wait()

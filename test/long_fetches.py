@@ -3,7 +3,7 @@
 # stops where it should, and together they give every row in order before OK end.
 import random
 
-from harness import Client, start_server
+from harness import Client, running_server
 
 MOST_LEFT_OUT = 1_000_000
 
@@ -65,8 +65,7 @@ def draw_turns(rng):
     return turns
 
 
-server = start_server()
-try:
+with running_server():
     commit_channel(Client())
     pilot = Client(signs_in=False)
 
@@ -78,5 +77,3 @@ try:
     for seed in range(3):
         rng = random.Random(seed)
         fetch_all(pilot, draw_turns(rng), lambda: rng.choice([1, 2, 10_000, 10_000]))
-finally:
-    server.kill()

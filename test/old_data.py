@@ -3,14 +3,13 @@
 import pathlib
 import shutil
 
-from harness import Client, start_server
+from harness import Client, running_server
 
 # That server wrote this, from README.md's example and one pending survey. It can't be made again
 # by a later one.
 shutil.unpack_archive(pathlib.Path(__file__).with_name("before_withdrawals.tar.gz"))
 
-server = start_server()
-try:
+with running_server():
     client = Client()
     client.expect(
         "SURVEYS",
@@ -22,9 +21,7 @@ try:
     client.expect("REVIEW check", "OK revision=5 deeper=0")
     client.expect("WITHDRAW multibeam 4", "OK revision=6")
 
-    server.kill()
-    server.wait()
-    server = start_server()
+with running_server():
     client = Client()
     client.expect_error("COMMIT check 5", "stale")
     client.expect("COMMIT check 6", "OK revision=7")
@@ -36,5 +33,3 @@ try:
         "WITHDRAWN 7.65 17.00 3.00 multibeam 2026-09-14 A1 covered",
         "OK revision=7",
     )
-finally:
-    server.kill()
