@@ -3,11 +3,11 @@
 # One more is told that the server is busy, until someone leaves.
 import time
 
-from harness import Client, running_server
+from harness import Client, running_server, wait_for_a_place
 
 # Half of the memory is for connections, at 1 MB each.
 MEMORY = "64M"
-SLOTS = 32
+PLACES = 32
 
 # The longest name and numbers make the longest rows.
 NAME = "n" * 64
@@ -16,13 +16,8 @@ SIDE = 150
 
 
 def commit_survey(client):
-    client.expect(f"BEGIN {NAME} 2020-01-01 A1 0", "OK")
-    client.expect(f"COVER {WEST} {SOUTH} {WEST + 10 * SIDE} {SOUTH + 10 * SIDE}", "OK")
-    for east in range(WEST, WEST + 10 * SIDE, 10):
-        soundings = (f"{east} {north} -11000" for north in range(SOUTH, SOUTH + 10 * SIDE, 10))
-        client.expect("SOUND " + " ".join(soundings), "OK")
-    client.expect("SUBMIT", "OK revision=1 covered=22500 sounded=22500 surveyed=22500")
-    client.expect(f"COMMIT {NAME} 1", "OK revision=2")
+    client.load_block(f"{NAME} 2020-01-01 A1 0", SIDE, SIDE, depth=-11000, west=WEST, south=SOUTH)
+    client.submit_and_commit(NAME, revision=1, cells=SIDE * SIDE)
 
 
 def ask_all_at_once(clients, requests):
@@ -40,10 +35,7 @@ def ask_all_at_once(clients, requests):
 def come_when_full(clients):
     Client(signs_in=False).expect_error("CELL 5 5", "busy")
     clients.pop().close()
-    deadline = time.monotonic() + 30
-    while (reply := Client(signs_in=False).ask("CELL 5 5"))[0].startswith("ERR busy "):
-        assert time.monotonic() < deadline, "the place of the client that left wasn't freed"
-        time.sleep(0.1)
+    _, reply = wait_for_a_place(patience=30)
     assert reply == ["UNKNOWN 0 0", "OK revision=2"], reply
 
 
@@ -64,7 +56,7 @@ LARGEST = [
 ]
 
 with running_server(STET_MEMORY=MEMORY):
-    clients = [Client(signs_in=index == 0) for index in range(SLOTS)]
+    clients = [Client(signs_in=index == 0) for index in range(PLACES)]
     commit_survey(clients[0])
     for requests in LARGEST:
         ask_all_at_once(clients, requests)

@@ -5,24 +5,10 @@ import threading
 import time
 
 from harness import Client, running_server
-
-REACH = 1000
-
-# Each of these legs has some 25,000 cells, and they nearly fill a line.
-ENDLESS = "ROUTE 900" + " 0 0 1 1" * 8180 + " NEEDS 5"
+from samples import ENDLESS, commit_deep_survey
 
 # The requests below take a fraction of this. The listener may hold a new client for 5 s.
 PATIENCE = 4
-
-
-def commit_deep_survey(client):
-    client.expect("BEGIN deep 2020-01-01 A1 0", "OK")
-    client.expect(f"COVER {-REACH} {-REACH} {REACH} {REACH}", "OK")
-    for east in range(-REACH, REACH, 10):
-        soundings = (f"{east} {north} 30" for north in range(-REACH, REACH, 10))
-        client.expect("SOUND " + " ".join(soundings), "OK")
-    client.expect("SUBMIT", "OK revision=1 covered=40000 sounded=40000 surveyed=40000")
-    client.expect("COMMIT deep 1", "OK revision=2")
 
 
 def promptly(visit):

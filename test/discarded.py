@@ -39,23 +39,13 @@ def commit_rocks(client):
     client.expect("COMMIT rocks 1", "OK revision=2")
 
 
-def submit_draft(client, ending, revision):
-    client.expect(f"BEGIN draft {ending}", "OK")
-    client.expect(f"COVER 0 0 {10 * COLUMNS} {10 * ROWS}", "OK")
-    for column in range(COLUMNS):
-        soundings = (f"{10 * column} {10 * row} 5" for row in range(ROWS))
-        client.expect("SOUND " + " ".join(soundings), "OK")
-    cells = COLUMNS * ROWS
-    counts = f"covered={cells} sounded={cells} surveyed={cells}"
-    client.expect("SUBMIT", f"OK revision={revision} {counts}")
-
-
 def discard_under_cursors(ending, request, counts, rows):
     loader = Client()
     commit_rocks(loader)
     readers = []
     for revision in range(3, 3 + 2 * ROUNDS, 2):
-        submit_draft(loader, ending, revision)
+        loader.load_block(f"draft {ending}", COLUMNS, ROWS, depth=5)
+        loader.submit(revision, cells=COLUMNS * ROWS)
         readers.append(Client(signs_in=request.startswith("REVIEW")))
         readers[-1].expect(request, f"OK revision={revision}{counts}")
         loader.expect("DISCARD draft", f"OK revision={revision + 1}")

@@ -2,22 +2,19 @@
 # Fetches whose clients have gone don't keep the server full.
 import socket
 import struct
-import time
 
-from harness import Client, running_server
+from harness import Client, running_server, wait_for_a_place
+from samples import ENDLESS, commit_deep_survey
 
 MEMORY = "64M"
-SLOTS = 32
+PLACES = 32
 
-# This has some 400 million deep cells, and no other.
-ENDLESS = "ROUTE 900" + " 0 0 1 1" * 8180 + " NEEDS 5"
-
-# A million cells for each slot take about half a minute, and the whole routes would take hours.
+# A million cells for each place take about half a minute, and the whole routes would take hours.
 PATIENCE = 240
 
 
 def fetch_and_leave(resets, fetches=1):
-    client = wait_for_a_slot()
+    client = take_a_place()
     client.expect(ENDLESS, "OK revision=2")
     client.send("\n".join(["FETCH 1"] * fetches))
     if resets:
@@ -25,17 +22,8 @@ def fetch_and_leave(resets, fetches=1):
     client.close()
 
 
-def wait_for_a_slot():
-    """Returns the client that got it."""
-    deadline = time.monotonic() + PATIENCE
-    while True:
-        client = Client(signs_in=False)
-        reply = client.ask("CELL 5 5")
-        if not reply[0].startswith("ERR busy "):
-            break
-        client.close()
-        assert time.monotonic() < deadline, "the server is still busy, though its clients have gone"
-        time.sleep(1)
+def take_a_place():
+    client, reply = wait_for_a_place(PATIENCE)
     assert reply == [
         "DEPTH 0 0 30.00 1.00 1.00 deep 2020-01-01 A1",
         "COUNTS 30.00 1.00 1.00 deep 2020-01-01 A1 covered",
@@ -44,22 +32,20 @@ def wait_for_a_slot():
     return client
 
 
-def wait_for_every_slot():
-    for client in [wait_for_a_slot() for _ in range(SLOTS)]:
+def wait_for_every_place():
+    for client in [take_a_place() for _ in range(PLACES)]:
         client.close()
 
 
 with running_server(STET_MEMORY=MEMORY):
     loader = Client()
-    loader.load_square("deep", 200, west=-1000, south=-1000, depth=30)
-    loader.expect("SUBMIT", "OK revision=1 covered=40000 sounded=40000 surveyed=40000")
-    loader.expect("COMMIT deep 1", "OK revision=2")
+    commit_deep_survey(loader)
     loader.close()
-    for index in range(SLOTS):
+    for index in range(PLACES):
         fetch_and_leave(resets=index % 2 == 0)
-    wait_for_every_slot()
+    wait_for_every_place()
 
-    # Nor can a client keep its slot by sending all of its fetches ahead.
+    # Nor can a client keep its place by sending all of its fetches ahead.
     for resets in [False, True]:
         fetch_and_leave(resets, fetches=1000)
-    wait_for_every_slot()
+    wait_for_every_place()

@@ -77,14 +77,29 @@ class Client:
         lines = self.ask(request)
         assert lines[0].startswith(f"ERR {reason} "), f"{request[:60]} gave {lines[:3]}"
 
-    def load_square(self, name, side, west=0, south=0, depth=10, ending="2020-01-01 A1 0"):
-        """Loads side by side cells, each with a sounding a meter from its west and south edges."""
-        east, north = west + 10 * side, south + 10 * side
-        self.expect(f"BEGIN {name} {ending}", "OK")
+    def load_block(self, header, columns, rows, *, depth, west=0, south=0, inset=0):
+        """Begins a load that covers these cells, and has a sounding in each. That lies `inset`
+        meters from the cell's west and south edges."""
+        east, north = west + 10 * columns, south + 10 * rows
+        self.expect(f"BEGIN {header}", "OK")
         self.expect(f"COVER {west} {south} {east} {north}", "OK")
-        for x in range(west + 1, east, 10):
-            soundings = (f"{x} {y} {depth}" for y in range(south + 1, north, 10))
-            self.expect("SOUND " + " ".join(soundings), "OK")
+        endings = [f"{y + inset} {depth}" for y in range(south, north, 10)]
+        for x in range(west, east, 10):
+            start = f" {x + inset} "
+            self.expect("SOUND" + "".join(start + ending for ending in endings), "OK")
+
+    def load_square(self, name, side, west=0):
+        """The same, for a survey whose size is all that matters."""
+        self.load_block(f"{name} 2020-01-01 A1 0", side, side, depth=10, west=west, inset=1)
+
+    def submit(self, revision, cells):
+        """Submits a load that both covers and has a sounding in that many cells."""
+        counts = f"covered={cells} sounded={cells} surveyed={cells}"
+        self.expect("SUBMIT", f"OK revision={revision} {counts}")
+
+    def submit_and_commit(self, name, revision, cells):
+        self.submit(revision, cells)
+        self.expect(f"COMMIT {name} {revision}", f"OK revision={revision + 1}")
 
     def count_rows(self, kind):
         """Fetches all of the cursor, and counts its rows of that kind."""
@@ -95,3 +110,16 @@ class Client:
             if status != "OK more":
                 assert status == "OK end", status
                 return count
+
+
+def wait_for_a_place(patience):
+    """Connects until the server isn't busy. Returns the client, and its reply to CELL 5 5."""
+    deadline = time.monotonic() + patience
+    while True:
+        client = Client(signs_in=False)
+        reply = client.ask("CELL 5 5")
+        if not reply[0].startswith("ERR busy "):
+            return client, reply
+        client.close()
+        assert time.monotonic() < deadline, "the place of a client that left wasn't freed"
+        time.sleep(0.1)

@@ -4,37 +4,25 @@ import threading
 import time
 
 from harness import Client, running_server, stop_cleanly
+from samples import MOST_CELLS, SIDE, SOUTH, WEST, load_largest
 
-# A survey may have a million cells. These lie where coordinates take the most room.
-SIDE = 1000
-WEST = SOUTH = 9_980_000
 EAST = NORTH = WEST + 10 * SIDE
 
 
-def load(client, header, depth):
-    client.expect(f"BEGIN {header}", "OK")
-    client.expect(f"COVER {WEST} {SOUTH} {EAST} {NORTH}", "OK")
-    for east in range(WEST, EAST, 10):
-        soundings = (f"{east}.55 {north}.55 {depth}" for north in range(SOUTH, NORTH, 10))
-        client.expect("SOUND " + " ".join(soundings), "OK")
-
-
 def load_surveys(client):
-    counts = "covered=1000000 sounded=1000000 surveyed=1000000"
-    load(client, "old 1990-01-01 B 0", "11000.01")
-    client.expect("SUBMIT", f"OK revision=1 {counts}")
-    client.expect("COMMIT old 1", "OK revision=2")
+    load_largest(client, "old 1990-01-01 B 0", "11000.01")
+    client.submit_and_commit("old", revision=1, cells=MOST_CELLS)
 
-    load(client, "new 2020-01-01 A1 -0.5", "11999.99")
+    load_largest(client, "new 2020-01-01 A1 -0.5", "11999.99")
     client.expect(f"SOUND {WEST + 7001} {SOUTH + 3001} 11500", "OK")
-    client.expect("SUBMIT", f"OK revision=3 {counts}")
+    client.submit(revision=3, cells=MOST_CELLS)
     client.expect("REVIEW new", "OK revision=3 deeper=1000000")
     assert client.count_rows("DEEPER") == 1_000_000
     client.expect("COMMIT new 3", "OK revision=4")
 
 
 def go_over_the_limits(client):
-    load(client, "over 2020-01-01 A1 0", "5")
+    load_largest(client, "over 2020-01-01 A1 0", "5")
     client.expect_error("SOUND 0 0 5", "too_many_cells")
     client.expect("ROLLBACK", "OK")
     client.expect("BEGIN over 2020-01-01 A1 0", "OK")
@@ -79,8 +67,8 @@ def query_corridors(client):
 
 
 def mistype_a_year(client):
-    load(client, "typo 0226-01-01 A1 0", "3")
-    client.expect("SUBMIT", "OK revision=5 covered=1000000 sounded=1000000 surveyed=1000000")
+    load_largest(client, "typo 0226-01-01 A1 0", "3")
+    client.submit(revision=5, cells=MOST_CELLS)
     client.expect("REVIEW typo", "OK revision=5 deeper=0 hidden=1000000")
 
 

@@ -1,33 +1,19 @@
 #!/usr/bin/env python3
 # Replaces and withdraws surveys of the largest size in the built server, with a kill after each.
 from harness import Client, running_server
-
-# A survey may have a million cells. These lie where coordinates take the most room.
-SIDE = 1000
-WEST = SOUTH = 9_980_000
-NORTH = SOUTH + 10 * SIDE
-COUNTS = "covered=1000000 sounded=1000000 surveyed=1000000"
+from samples import INSET, MOST_CELLS, SIDE, SOUTH, WEST, load_largest
 
 # The replacement lies half a survey to the east, so this is in both.
 MIDDLE = WEST + 5 * SIDE
-POINT = f"{MIDDLE}.55 {SOUTH}.55"
-
-
-def load(client, header, west, depth):
-    client.expect(f"BEGIN {header}", "OK")
-    client.expect(f"COVER {west} {SOUTH} {west + 10 * SIDE} {NORTH}", "OK")
-    for east in range(west, west + 10 * SIDE, 10):
-        soundings = (f"{east}.55 {north}.55 {depth}" for north in range(SOUTH, NORTH, 10))
-        client.expect("SOUND " + " ".join(soundings), "OK")
+POINT = f"{MIDDLE + INSET} {SOUTH + INSET}"
 
 
 def replace(client):
-    load(client, "bad 2020-01-01 B 0", WEST, "11000.01")
-    client.expect("SUBMIT", f"OK revision=1 {COUNTS}")
-    client.expect("COMMIT bad 1", "OK revision=2")
+    load_largest(client, "bad 2020-01-01 B 0", "11000.01")
+    client.submit_and_commit("bad", revision=1, cells=MOST_CELLS)
 
-    load(client, "fix 2020-01-01 B 0 REPLACES bad", MIDDLE, "11999.99")
-    client.expect("SUBMIT", f"OK revision=3 {COUNTS}")
+    load_largest(client, "fix 2020-01-01 B 0 REPLACES bad", "11999.99", west=MIDDLE)
+    client.submit(revision=3, cells=MOST_CELLS)
     client.expect("REVIEW fix", "OK revision=3 deeper=500000 lost=500000")
     client.expect("COMMIT fix 3", "OK revision=4")
     assert client.count_rows("LOST") == 500_000

@@ -16,8 +16,7 @@ def commit_channel(client):
     client.expect("BEGIN channel 2020-01-01 A1 0", "OK")
     client.expect("COVER -10 0 10000 10", "OK")
     client.expect("SOUND -5 5 2 " + " ".join(f"{10 * column + 5} 5 30" for column in DEEP), "OK")
-    client.expect("SUBMIT", "OK revision=1 covered=1001 sounded=1001 surveyed=1001")
-    client.expect("COMMIT channel 1", "OK revision=2")
+    client.submit_and_commit("channel", revision=1, cells=1001)
 
 
 def cells(turns):

@@ -11,9 +11,7 @@ with running_server(STET_MEMORY=MEMORY) as server:
     client = Client()
     for n, side in enumerate(SIDES):
         client.load_square(f"s{n}", side, west=10_000 * n)
-        counts = f"covered={side**2} sounded={side**2} surveyed={side**2}"
-        client.expect("SUBMIT", f"OK revision={2 * n + 1} {counts}")
-        client.expect(f"COMMIT s{n} {2 * n + 1}", f"OK revision={2 * n + 2}")
+        client.submit_and_commit(f"s{n}", revision=2 * n + 1, cells=side * side)
     client.expect("SURVEYS", *LISTED, "OK revision=12")
     stop_cleanly(server)
 
