@@ -175,17 +175,17 @@ The rest is only tested:
 - That a refused request spoils a load and closes a cursor, and that a cursor outlasts later changes.
 - That `SUBMIT`, `COMMIT`, `DISCARD` and `WITHDRAW` happen whole or not at all, and last once they're
   confirmed, through crashes, power failures, full disks and failed syncs, and that `SURVEYS` waits
-  for them. That `SURVEYS` is answered the first time when memory is tight (test/tight.py and
-  test/filling.py).
+  for them. That `SURVEYS` is answered the first time when memory is tight (test/surveys_listed_in_tight_memory.py and
+  test/reads_answered_as_memory_fills.py).
 - Clients that act at once, a cell with a long history, and the largest surveys and corridors
   (test/largest.py and test/largest_correction.py).
 - That other clients are served while a few fetches pass deep water (test/deep_water.py), and
-  that those whose clients have gone free their places (test/gone.py).
+  that those whose clients have gone free their places (test/departed_clients_free_their_places.py).
 - That a route gives the same rows, and then `OK end`, however its fetches are cut up
   (test/long_fetches.py).
 - That data from before surveys could be withdrawn still opens (test/old_data.py).
 - That a full server answers all the clients that it let in (test/crowd.py), and that open cursors
-  don't keep discarded surveys in memory (test/discarded.py and test/reloaded.py).
+  don't keep discarded surveys in memory (test/discarded.py and test/discard_frees_a_reviewed_survey.py).
 
 ## Sizes
 A survey may have a million cells (100 km²), which take about 130 MB of memory once saved, or twice
