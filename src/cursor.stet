@@ -115,7 +115,7 @@ pub fn Cursor.advance(edit self) -> Step {
   claim before rows.review_row(cell, deepening) {
     old @source is :review(list)
       and list.listing.cells.get(list.fetched) == cell
-      and list.listing.deepening((old @snapshot).value, list.fetched) == deepening
+      and list.listing.recompute((old @snapshot).value, list.fetched) == deepening
   }
 
   // **Reviews.** A review's cursor doesn't end until it has given a row for each of its cells.
@@ -136,7 +136,7 @@ pub fn Cursor.advance(edit self) -> Step {
     }
     :review(list) => {
       cell = list.listing.cells.get(list.fetched) else return :end
-      deepening = list.listing.deepening(@snapshot.value, list.fetched)
+      deepening = list.listing.recompute(@snapshot.value, list.fetched)
         else panic("the snapshot hasn't changed")
       list.fetched += 1
       :row(rows.review_row(cell, deepening))

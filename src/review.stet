@@ -4,7 +4,7 @@ part proofs/review
 
 import ./grid { Cell }
 import ./state { State, findings_tell_all }
-import ./supersession { Finding, Verdict, judge }
+import ./supersession { Finding, Mark, Verdict, finding_in, is_from, judge, mark_in }
 import ./survey { Header, Name, Sounding, Survey }
 
 // What a reviewer is thinking of doing.
@@ -41,23 +41,43 @@ pub fn change_for(state: State, proposal: Proposal) -> Change {
   }
 }
 
-// A cell's least depth without the change, and with it. `after` is none if no sounding is left.
-pub data Deepening { before: Finding, after: Finding? }
+// What a change does to one cell: the finding that it adds, and the survey whose finding it
+// removes.
+data Effect { added: Finding?, removed: Name? }
 
-fn findings_after(added: Finding?, removed: Name?, findings: [Finding]) -> List<Finding> {
+// `withdrawn` is the survey that would stop counting, which may have no sounding in this cell.
+fn Effect.new(added: Finding?, withdrawn: Frozen<Survey>?, cell: Cell) -> Effect {
+  if withdrawn is some(survey) and survey.soundings.has(cell) {
+    Effect { added, removed: survey.header.name }
+  } else {
+    Effect { added, removed: none }
+  }
+}
+
+fn Change.effect_on(self, cell: Cell) -> Effect {
+  added = if @added is some(survey) { finding_in(survey.value, cell) } else { none }
+  Effect(added, @removed, cell)
+}
+
+// Returns the findings that the cell would have, if it has these now.
+fn Effect.applied_to(self, findings: [Finding]) -> List<Finding> {
   claim every finding: Finding {
     result.has(finding)
-      == ((findings.has(finding) and finding.survey.name != removed) or finding == added)
+      == ((findings.has(finding) and finding.survey.name != @removed) or finding == @added)
   }
 
-  var kept = findings.filter(finding => finding.survey.name != removed)
-  if added is some(finding) { kept.push(finding) }
+  var kept = findings.filter(finding => finding.survey.name != @removed)
+  if @added is some(finding) { kept.push(finding) }
   kept
 }
 
-// A cell that had no sounding at all doesn't get deeper, since no depth was known.
-fn deepening_by(added: Finding?, removed: Name?, findings: [Finding]) -> Deepening? {
-  spec least_after = judge(findings_after(added, removed, findings)).least()
+// A cell's least depth without the change, and with it. `after` is none if no sounding is left.
+pub data Deepening { before: Finding, after: Finding? }
+
+// Returns none unless the effect makes a cell with these findings deeper, or leaves it with no
+// sounding. A cell that had no sounding at all doesn't get deeper, since no depth was known.
+fn compare_depths(findings: [Finding], effect: Effect) -> Deepening? {
+  spec least_after = judge(effect.applied_to(findings)).least()
 
   // **Review.** It's listed exactly when the change makes the least depth greater, or leaves none.
   claim (result is not none)
@@ -78,30 +98,16 @@ fn deepening_by(added: Finding?, removed: Name?, findings: [Finding]) -> Deepeni
   }
 
   before = try judge(findings).least()
-  after = judge(findings_after(added, removed, findings)).least()
+  after = judge(effect.applied_to(findings)).least()
   if after is some(now) and now.sounding.depth <= before.sounding.depth { return none }
   Deepening { before, after }
 }
 
+// What a review says of one cell.
 pub fn deepening_at(state: State, change: Change, cell: Cell) -> Deepening? {
   claim result is none or change.sounds(cell)
 
-  deepening_with(state, finding_in(change.added, cell), change.removed, cell)
-}
-
-fn deepening_with(
-  state: State,
-  added: Finding?,
-  withdrawn: Frozen<Survey>?,
-  cell: Cell,
-) -> Deepening? {
-  removed = finding_in(withdrawn, cell)?.survey.name
-  if added is none and removed is none { return none }
-  deepening_by(added, removed, state.findings(cell))
-}
-
-fn finding_in(survey: Frozen<Survey>?, cell: Cell) -> Finding? {
-  supersession.finding_in((try survey).value, cell)
+  compare_depths(state.findings(cell), change.effect_on(cell))
 }
 
 // Returns them from west to east, and then from south to north.
@@ -136,22 +142,12 @@ pub type Listing { pub readonly cells: List<Cell>, added: Excerpt?, removed: Fro
 // could take more memory than the survey.
 data Excerpt { header: Header, marks: List<Mark?> }
 
-data Mark { sounding: Sounding, is_covered: Bool }
-
 fn excerpt_of(survey: Survey, cells: [Cell]) -> Excerpt {
   marks = cells.map(cell => mark_in(survey, cell))
   Excerpt { header: survey.header, marks }
 }
 
-fn mark_in(survey: Survey, cell: Cell) -> Mark? {
-  Mark { sounding: try survey.soundings.get(cell), is_covered: survey.coverage.has(cell) }
-}
-
-fn Listing.added_at(self, at: Int) -> Finding? {
-  excerpt = try @added
-  mark = try excerpt.marks[at]
-  Finding { survey: excerpt.header, sounding: mark.sounding, is_covered: mark.is_covered }
-}
+fn Excerpt.finding(self, at: Int) -> Finding? { Finding(@header, try @marks[at]) }
 
 // Whether it has all that the change does to its cells.
 pub spec fn Listing.is_of(self, change: Change) -> Bool {
@@ -175,12 +171,15 @@ pub fn Listing.new(state: State, change: Change) -> Listing {
   Listing { cells, added, removed: change.removed }
 }
 
-pub fn Listing.deepening(self, state: State, at: Int) -> Deepening? {
+// Works out again what the review found of the cell at that position. `state` has to have the
+// commits and withdrawals that were reviewed.
+pub fn Listing.recompute(self, state: State, at: Int) -> Deepening? {
   claim every change: Change {
     if @is_of(change) { result == deepening_at(state, change, @cells[at]) }
   }
 
-  deepening_with(state, @added_at(at), @removed, @cells[at])
+  cell = @cells[at]
+  compare_depths(state.findings(cell), Effect(@added?.finding(at), @removed, cell))
 }
 
 // Counts those of the cells that would be left with no sounding.
@@ -203,9 +202,11 @@ pub fn count_hidden(state: State, change: Change) -> Int {
 
 // Whether the cell would have this finding after the change.
 spec fn Change.leaves(self, state: State, finding: Finding, cell: Cell) -> Bool {
-  (state.has_found(finding, cell)
-      and finding.survey.name != finding_in(@removed, cell)?.survey.name)
-    or finding == finding_in(@added, cell)
+  is_removed = @removed is some(other)
+    and other.soundings.has(cell)
+    and finding.survey.name == other.header.name
+  (state.has_found(finding, cell) and not is_removed)
+    or (@added is some(survey) and is_from(finding, survey.value, cell))
 }
 
 spec fn Change.would_count(self, state: State, finding: Finding, cell: Cell) -> Bool {
@@ -229,9 +230,9 @@ fn is_hidden_at(state: State, change: Change, cell: Cell) -> Bool {
     result == change.would_hide(state, cell, own)
   }
 
-  added = finding_in(change.added, cell) else return false
-  removed = finding_in(change.removed, cell)?.survey.name
-  findings = findings_after(added, removed, state.findings(cell))
+  effect = change.effect_on(cell)
+  added = effect.added else return false
+  findings = effect.applied_to(state.findings(cell))
   prove every finding: Finding { findings.has(finding) == change.leaves(state, finding, cell) }
   prove every finding in findings {
     supersession.counts(finding, findings) == change.would_count(state, finding, cell)

@@ -39,7 +39,7 @@ test "whatever a cell's history, its work grows no faster than its number of sur
   // These are what ROUTE and LEAST, REVIEW, and CELL do with a cell's findings.
   least = judge(findings).least() else panic("the cell has soundings")
   latest = finding("new", history_size + 1, :a1, history_size + 1, true)
-  deepening = deepening_by(latest, none, findings)
+  deepening = compare_depths(findings, Effect { added: latest, removed: none })
   listed = rows.finding_rows(findings)
 
   expect deepening == Deepening { before: least, after: latest }

@@ -6,6 +6,13 @@ import ./survey { Header, Name, Quality, Reading, Sounding, Survey }
 // What one survey found in a cell: its shallowest sounding there, and whether it covers the cell.
 pub data Finding { survey: Header, sounding: Sounding, is_covered: Bool }
 
+// A finding without its survey's header, for keeping many of one survey's.
+pub data Mark { sounding: Sounding, is_covered: Bool }
+
+pub fn Finding.new(survey: Header, mark: Mark) -> Finding {
+  Finding { survey, sounding: mark.sounding, is_covered: mark.is_covered }
+}
+
 // A cell that no survey covers may still have a sounding, but anything could lie beside that.
 pub type Verdict = surveyed(least: Finding) | unknown(least: Finding?)
 
@@ -34,8 +41,11 @@ pub fn finding_in(survey: Survey, cell: Cell) -> Finding? {
     not survey.soundings.has(cell)
   }
 
-  sounding = try survey.soundings.get(cell)
-  Finding { survey: survey.header, sounding, is_covered: survey.coverage.has(cell) }
+  Finding(survey.header, try mark_in(survey, cell))
+}
+
+pub fn mark_in(survey: Survey, cell: Cell) -> Mark? {
+  Mark { sounding: try survey.soundings.get(cell), is_covered: survey.coverage.has(cell) }
 }
 
 // Whether it would supersede an earlier finding of that quality.

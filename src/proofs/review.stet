@@ -48,11 +48,9 @@ pub proof fn review_foretells_change(
   prove identical(proposed_change(reviewed, proposal), proposed_change(before, proposal))
 
   change = proposed_change(reviewed, proposal) else return
-  added = finding_in(change.added, cell)
-  removed = finding_in(change.removed, cell)?.survey.name
   changes_only_its_findings(before, after, proposal, reviewed.revision, change, cell)
 
-  if added is none and removed is none {
+  if not change.sounds(cell) {
     has_least_of(before, cell, was, before.findings(cell))
     has_least_of(after, cell, now, before.findings(cell))
     return
@@ -66,7 +64,7 @@ pub proof fn review_foretells_change(
 
   findings = reviewed.findings(cell)
   has_least_of(before, cell, was, findings)
-  has_least_of(after, cell, now, findings_after(added, removed, findings))
+  has_least_of(after, cell, now, change.effect_on(cell).applied_to(findings))
 }
 
 // Whether everything that counts in the cell, and so the depth that's given, is deeper than this.
@@ -147,11 +145,11 @@ proof fn changes_only_its_findings(
   require before.is_valid(), was_accepted(proposal, revision, before, after)
   require identical(proposed_change(before, proposal), some(change))
 
-  spec added = finding_in(change.added, cell)
-  spec removed = finding_in(change.removed, cell)?.survey.name
+  spec effect = change.effect_on(cell)
   claim every finding: Finding {
     after.has_found(finding, cell)
-      == ((before.has_found(finding, cell) and finding.survey.name != removed) or finding == added)
+      == ((before.has_found(finding, cell) and finding.survey.name != effect.removed)
+        or finding == effect.added)
   }
 }
 
