@@ -2,7 +2,8 @@
 // as it was when the cursor was opened.
 import ./corridor { Corridor, Scan }
 import ./grid { Cell }
-import ./review { Change, Listing }
+import ./review/change { Change }
+import ./review/listing { Listing }
 import ./rows
 import ./state { State }
 import ./supersession { Finding }

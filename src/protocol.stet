@@ -3,7 +3,7 @@ import time
 import ./corridor { Corridor, HalfWidth }
 import ./grid { Block, Coordinate, Meters, Point }
 import ./rejection { Rejection }
-import ./review { Proposal }
+import ./review/change { Proposal }
 import ./survey { Header, Name, Quality, Reading }
 
 pub type RowCount = Int where 1 <= it <= 10_000

@@ -1,7 +1,8 @@
 // Writes the rows of a reply. README.md describes them.
 import ./corridor { Passing }
 import ./grid { Cell, cell_size_m }
-import ./review { Deepening }
+import ./review { Report }
+import ./review/deepening { Deepening }
 import ./state { Entry }
 import ./summary { Shallowest }
 import ./supersession { Finding, Verdict }
@@ -66,6 +67,16 @@ pub fn review_row(cell: Cell, deepening: Deepening) -> Text {
     some(after) => "DEEPER {cell_text(cell)} {before} {finding_text(after)}\n"
     none => "LOST {cell_text(cell)} {before}\n"
   }
+}
+
+pub fn review_counts(report: Report) -> Text {
+  listed = report.listing.cells.size
+  counts = match report.lost {
+    some(lost) => "deeper={listed - lost} lost={lost}"
+    none => "deeper={listed}"
+  }
+
+  if report.hidden > 0 { "{counts} hidden={report.hidden}" } else { counts }
 }
 
 fn verdict_row(place: Str, verdict: Verdict) -> Text {

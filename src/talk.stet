@@ -16,7 +16,8 @@ import ./grid { Cell }
 import ./load { Load }
 import ./protocol { Request, RowCount }
 import ./rejection { Rejection }
-import ./review { Listing, Proposal }
+import ./review { Report }
+import ./review/change { Proposal, change_for }
 import ./rows
 import ./state { database, Entry, State }
 import ./summary
@@ -163,30 +164,17 @@ fn Session.open_review(edit self, edit connection: Connection, proposal: Proposa
 
   // The cursor's cells are those that the change deepens in the state that it's given.
   claim before Cursor.of_review(state, listing) {
-    any Listing.new(reviewed, _) returned made {
-      identical(reviewed, state) and identical(made, listing)
+    any Report.new(reviewed, _) returned made {
+      identical(reviewed, state) and identical(made.listing, listing)
     }
   }
 
   snapshot = database.state()
-  change = review.change_for(snapshot.value, proposal)
+  change = change_for(snapshot.value, proposal)
   connection.flush()
-  listing =
-    cores.compute(() => Listing(snapshot.value, change)) else fail listener.EndReason.aborted
-  cells = listing.cells
-  counts = if change.removed is none {
-    "deeper={cells.size}"
-  } else {
-    lost = cores.compute(() => review.count_lost(snapshot.value, change, cells))
-      else fail listener.EndReason.aborted
-    "deeper={cells.size - lost} lost={lost}"
-  }
-
-  hidden = cores.compute(() => review.count_hidden(snapshot.value, change))
-    else fail listener.EndReason.aborted
-  warning = if hidden > 0 { " hidden={hidden}" } else { "" }
-  connection.send("OK revision={snapshot.revision} {counts}{warning}\n")
-  @cursor = Cursor.of_review(snapshot, listing)
+  report = cores.compute(() => Report(snapshot.value, change)) else fail listener.EndReason.aborted
+  connection.send("OK revision={snapshot.revision} {rows.review_counts(report)}\n")
+  @cursor = Cursor.of_review(snapshot, report.listing)
 }
 
 fn Session.fetch(edit self, edit connection: Connection, count: RowCount) {

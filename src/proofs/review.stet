@@ -93,7 +93,7 @@ pub proof fn review_counts_hidden_soundings(
 
   survey = change.added else return
   prove every cell, sounding in survey.soundings {
-    change.would_hide(reviewed, cell, sounding) == hides(after, cell, sounding)
+    would_hide(reviewed, change, cell, sounding) == hides(after, cell, sounding)
   } by {
     foretells_hiding(reviewed, before, after, name, change, cell, sounding)
   }
@@ -112,7 +112,7 @@ proof fn foretells_hiding(
   require was_accepted(:commit(name), reviewed.revision, before, after)
   require identical(proposed_change(before, :commit(name)), some(change)), change.sounds(cell)
 
-  claim change.would_hide(reviewed, cell, sounding) == hides(after, cell, sounding)
+  claim would_hide(reviewed, change, cell, sounding) == hides(after, cell, sounding)
 
   changes_only_its_findings(before, after, :commit(name), reviewed.revision, change, cell)
 
@@ -130,7 +130,7 @@ proof fn foretells_hiding(
   }
 
   prove every finding: Finding {
-    change.would_count(reviewed, finding, cell) == after.counts(finding, cell)
+    would_count(reviewed, change, finding, cell) == after.counts(finding, cell)
   }
 }
 

@@ -1,7 +1,7 @@
 import time
-import ./grid { Point }
-import ./rows
-import ./survey { Depth, Header, Quality, Sounding }
+import ../grid { Point }
+import ../rows
+import ../survey { Depth, Header, Name, Quality, Sounding }
 
 const history_size = 100_000
 
