@@ -1,10 +1,10 @@
-// Writes the rows of a reply. README.md describes them.
+// Writes the rows of a reply, and each OK that reports a revision. README.md describes them.
 import ./corridor { Passing }
 import ./grid { Cell, cell_size_m }
 import ./review { Report }
 import ./review/deepening { Deepening }
-import ./state { Entry }
-import ./summary { Shallowest }
+import ./state { Standing }
+import ./summary { Shallowest, Summary }
 import ./supersession { Finding, Verdict }
 import ./survey { Header, Name, Survey }
 
@@ -20,15 +20,11 @@ fn finding_text(finding: Finding) -> Text {
   "{finding.sounding.depth} {position.east} {position.north} {header_text(finding.survey)}"
 }
 
-pub fn survey_row(kind: Str, entry: Entry) -> Text {
-  header = entry.survey.header
-  ending = if entry.survey.replaces is some(name) { " replaces={name}" } else { "" }
-  "{kind} {header_text(header)} offset={header.offset} revision={entry.revision}{ending}\n"
-}
-
-pub fn cell_counts(survey: Survey) -> Text {
-  surveyed = survey.surveyed_count()
-  "covered={survey.coverage.size} sounded={survey.soundings.size} surveyed={surveyed}"
+pub fn survey_row(standing: Standing) -> Text {
+  header = standing.survey.header
+  details = "{header_text(header)} offset={header.offset} revision={standing.since}"
+  ending = if standing.survey.replaces is some(name) { " replaces={name}" } else { "" }
+  "{standing.status.label} {details}{ending}\n"
 }
 
 // `findings` has everything that was found in one cell.
@@ -69,20 +65,34 @@ pub fn review_row(cell: Cell, deepening: Deepening) -> Text {
   }
 }
 
-pub fn review_counts(report: Report) -> Text {
-  listed = report.listing.cells.size
-  counts = match report.lost {
-    some(lost) => "deeper={listed - lost} lost={lost}"
-    none => "deeper={listed}"
-  }
-
-  if report.hidden > 0 { "{counts} hidden={report.hidden}" } else { counts }
-}
-
 fn verdict_row(place: Str, verdict: Verdict) -> Text {
   match verdict {
     :surveyed(least) => "DEPTH {place} {finding_text(least)}\n"
     :unknown(some(least)) => "UNKNOWN {place} {finding_text(least)}\n"
     :unknown(none) => "UNKNOWN {place}\n"
   }
+}
+
+// ## The last line of a reply
+
+pub fn ok(revision: Int) -> Text { "OK revision={revision}\n" }
+
+pub fn submit_ok(revision: Int, survey: Survey) -> Text {
+  sizes = "covered={survey.coverage.size} sounded={survey.soundings.size}"
+  "OK revision={revision} {sizes} surveyed={survey.surveyed_count()}\n"
+}
+
+pub fn least_ok(revision: Int, summary: Summary) -> Text {
+  "OK revision={revision} surveyed={summary.surveyed} unknown={summary.unknown}\n"
+}
+
+pub fn review_ok(revision: Int, report: Report) -> Text {
+  listed = report.listing.cells.size
+  counts = match report.lost {
+    some(lost) => "deeper={listed - lost} lost={lost}"
+    none => "deeper={listed}"
+  }
+
+  warning = if report.hidden > 0 { " hidden={report.hidden}" } else { "" }
+  "OK revision={revision} {counts}{warning}\n"
 }

@@ -243,6 +243,35 @@ pub proof fn findings_tell_all(state: State, cell: Cell, findings: [Finding]) {
   }
 }
 
+pub table Status | label: Str {
+  committed      | "COMMITTED"
+  pending        | "PENDING"
+  withdrawn      | "WITHDRAWN"
+}
+
+// `since` is the revision that gave the survey its status.
+pub data Standing { survey: Frozen<Survey>, status: Status, since: Int }
+
+// Visits the committed surveys, then the pending ones and then the withdrawn ones, each in the
+// order of their names. It makes no list of them, since it has to work when memory is tight.
+pub fn State.visit_surveys<E>(self, visit: fn(Standing) fails E) fails E {
+  for row in @ever_committed.all() {
+    entry = row.value()
+    if @withdrawals.has(entry.survey.header.name) { continue }
+    visit(Standing { survey: entry.survey, status: :committed, since: entry.revision })
+  }
+
+  for row in @pending.all() {
+    entry = row.value()
+    visit(Standing { survey: entry.survey, status: :pending, since: entry.revision })
+  }
+
+  for row in @withdrawals.all() {
+    entry = @ever_committed.get(row.key()) else panic("only a committed survey is withdrawn")
+    visit(Standing { survey: entry.survey, status: :withdrawn, since: row.value() })
+  }
+}
+
 // The result shares its committed surveys with this state, so it takes hardly any memory.
 pub fn State.without_pending(self) -> State { State { ..copy self, pending: store.Table() } }
 

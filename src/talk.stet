@@ -19,7 +19,7 @@ import ./rejection { Rejection }
 import ./review { Report }
 import ./review/change { Proposal, change_for }
 import ./rows
-import ./state { database, Entry, State }
+import ./state { database, State }
 import ./summary
 import ./survey { Name }
 
@@ -110,7 +110,7 @@ fn Session.respond(
       survey = Frozen.of(@load.finish())
       revision = save(state => state.submit(survey))
       @log("submitted", survey.header.name, revision)
-      connection.send("OK revision={revision} {rows.cell_counts(survey.value)}\n")
+      connection.send(rows.submit_ok(revision, survey.value))
     }
     :rollback => {
       @load.roll_back()
@@ -122,17 +122,17 @@ fn Session.respond(
         save(state => (state.pending_entry(name).survey.replaces, state.commit(name, reviewed)))
       @log("committed", name, revision)
       if replaced is some(withdrawn) { @log("withdrew", withdrawn, revision) }
-      connection.send("OK revision={revision}\n")
+      connection.send(rows.ok(revision))
     }
     :discard(name) => {
       revision = save(state => state.discard(name))
       @log("discarded", name, revision)
-      connection.send("OK revision={revision}\n")
+      connection.send(rows.ok(revision))
     }
     :withdraw(name, reviewed) => {
       revision = save(state => state.withdraw(name, reviewed))
       @log("withdrew", name, revision)
-      connection.send("OK revision={revision}\n")
+      connection.send(rows.ok(revision))
     }
     :surveys => {
       wait_for_earlier_changes()
@@ -143,7 +143,7 @@ fn Session.respond(
     :route(corridor, needs) => {
       snapshot = database.state()
       @cursor = Cursor.along(snapshot, corridor, needs)
-      connection.send("OK revision={snapshot.revision}\n")
+      connection.send(rows.ok(snapshot.revision))
     }
     :fetch(count) => @fetch(edit connection, count)
   }
@@ -173,7 +173,7 @@ fn Session.open_review(edit self, edit connection: Connection, proposal: Proposa
   change = change_for(snapshot.value, proposal)
   connection.flush()
   report = cores.compute(() => Report(snapshot.value, change)) else fail listener.EndReason.aborted
-  connection.send("OK revision={snapshot.revision} {rows.review_counts(report)}\n")
+  connection.send(rows.review_ok(snapshot.revision, report))
   @cursor = Cursor.of_review(snapshot, report.listing)
 }
 
@@ -209,21 +209,8 @@ fn Session.fetch(edit self, edit connection: Connection, count: RowCount) {
 }
 
 fn list_surveys(edit connection: Connection, state: State) {
-  for row in state.ever_committed.all() {
-    entry = row.value()
-    if state.withdrawals.has(entry.survey.header.name) { continue }
-    connection.send(rows.survey_row("COMMITTED", entry))
-  }
-
-  for row in state.pending.all() { connection.send(rows.survey_row("PENDING", row.value())) }
-
-  for row in state.ever_committed.all() {
-    entry = row.value()
-    revision = state.withdrawals.get(entry.survey.header.name) else continue
-    connection.send(rows.survey_row("WITHDRAWN", Entry { ..entry, revision }))
-  }
-
-  connection.send("OK revision={state.revision}\n")
+  state.visit_surveys(standing => connection.send(rows.survey_row(standing)))
+  connection.send(rows.ok(state.revision))
 }
 
 fn explain_cell(edit connection: Connection, state: State, cell: Cell) {
@@ -234,7 +221,7 @@ fn explain_cell(edit connection: Connection, state: State, cell: Cell) {
 
   for finding in state.withdrawn_findings(cell) { connection.send(rows.withdrawn_row(finding)) }
 
-  connection.send("OK revision={state.revision}\n")
+  connection.send(rows.ok(state.revision))
 }
 
 fn find_least(edit connection: Connection, state: State, corridor: Corridor) {
@@ -242,9 +229,7 @@ fn find_least(edit connection: Connection, state: State, corridor: Corridor) {
   found =
     cores.compute(() => summary.summarize(state, corridor)) else fail listener.EndReason.aborted
   if found.shallowest is some(shallowest) { connection.send(rows.shallowest_row(shallowest)) }
-  connection.send(
-    "OK revision={state.revision} surveyed={found.surveyed} unknown={found.unknown}\n"
-  )
+  connection.send(rows.least_ok(state.revision, found))
 }
 
 // A client whose write got no reply has to be shown how it ended. An empty change waits its turn,
