@@ -15,6 +15,14 @@ pub fn count_hidden(state: State, change: Change) -> Int {
   }
 
   added = change.added else return 0
+
+  // The two counts agree cell by cell. Without this step, the search for a proof is long.
+  prove every cell, sounding in added.soundings {
+    if is_hidden_at(state, change, cell) returns is_hidden {
+      is_hidden == would_hide(state, change, cell, sounding)
+    }
+  }
+
   added.soundings.count((cell, _) => is_hidden_at(state, change, cell))
 }
 

@@ -57,17 +57,18 @@ pub fn State.findings(self, cell: Cell) -> List<Finding> {
 
   claim every finding: Finding { result.has(finding) == @has_found(finding, cell) }
 
-  @entries_near(cell).filter_map(entry => {
-    finding = try supersession.finding_in(entry.survey.value, cell)
-    if @withdrawals.has(entry.survey.header.name) { none } else { finding }
-  })
+  @findings_where(cell, is_withdrawn: false)
 }
 
 // Returns what each withdrawn survey found in the cell, in the order of their names.
 pub fn State.withdrawn_findings(self, cell: Cell) -> List<Finding> {
+  @findings_where(cell, is_withdrawn: true)
+}
+
+inline fn State.findings_where(self, cell: Cell, is_withdrawn: Bool) -> List<Finding> {
   @entries_near(cell).filter_map(entry => {
     finding = try supersession.finding_in(entry.survey.value, cell)
-    if @withdrawals.has(entry.survey.header.name) { finding } else { none }
+    if @withdrawals.has(entry.survey.header.name) == is_withdrawn { finding } else { none }
   })
 }
 
