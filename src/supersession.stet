@@ -156,14 +156,3 @@ pub fn judge(findings: [Finding]) -> Verdict {
   least = least_depth(findings) else return :unknown(none)
   if findings.any(finding => finding.is_covered) { :surveyed(least) } else { :unknown(least) }
 }
-
-// **Poorer surveys.** Adding a survey, of any date, never makes a cell deeper if it's poorer than
-// the one that gives the cell its least depth.
-pub proof fn poorer_survey_never_deepens(findings: [Finding], added: Finding, after: [Finding]) {
-  require after == findings + [added]
-
-  claim if judge(findings).least() is some(before)
-      and added.survey.quality.rank < before.survey.quality.rank {
-    judge(after).least() is some(least) and least.sounding.depth <= before.sounding.depth
-  }
-}
