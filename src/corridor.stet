@@ -1,5 +1,6 @@
-// Finds the cells that a corridor touches, in order along its route. The arithmetic is exact, on
-// whole centimeters, so no cell is missed by rounding.
+// Finds the cells that a corridor touches, in order along its route. Which cells those are, and
+// their order, are worked out exactly, on whole centimeters, so no cell is missed by rounding. Only
+// the distance along that labels each one is approximate.
 part proofs/corridor
 
 import ./grid { Block, Cell, Meters, Point, cell_size_cm }
@@ -30,7 +31,7 @@ pub fn Corridor.most_cells(self) -> Int {
   width = 2 * @half_width.units + 3 * cell_size_cm
   var cells = 0
   for index in 0..@leg_count() {
-    cells += ((@leg(index).length + width) * width).ceil_div(cell_size_cm * cell_size_cm)
+    cells += ((@leg(index).length_cm + width) * width).ceil_div(cell_size_cm * cell_size_cm)
   }
 
   cells
@@ -42,7 +43,7 @@ fn Corridor.leg(self, index: Int) -> Leg {
   start = vector_of(@waypoints[index])
   end = vector_of(@waypoints[index + 1])
   run = end.minus(start)
-  Leg { start, end, run, length: Int(run.dot(run)).isqrt(), half_width: @half_width.units }
+  Leg { start, end, run, length_cm: Int(run.dot(run)).isqrt(), half_width: @half_width.units }
 }
 
 // ## What it means to touch, in centimeters
@@ -142,18 +143,11 @@ fn Rectangle.is_within(self, distance: Int, point: Vector) -> Bool {
   gap.dot(gap) <= distance * distance
 }
 
-// `length` is rounded down, so it isn't for deciding on a cell, or for adding up a route.
-type Leg { start: Vector, end: Vector, run: Vector, length: Int, half_width: Int }
+// `length_cm` is rounded down. That will do for a bound on the leg's cells, and for a distance
+// along this one leg. Deciding on a cell takes the square of the length, which is exact.
+type Leg { start: Vector, end: Vector, run: Vector, length_cm: Int, half_width: Int }
   claim @run.x == @end.x - @start.x and @run.y == @end.y - @start.y
-  claim (@length > 0) == (@start != @end) and @half_width >= 0
-
-const micrometers_per_cm = 10_000
-
-// A request can hold some 16,000 legs, so the sum of these is less than 2 cm short.
-fn Leg.length_um(self) -> Int {
-  (F64(Int(@run.dot(@run))).sqrt() * F64(micrometers_per_cm)).to_int()
-    else panic("it's on the grid")
-}
+  claim (@length_cm > 0) == (@start != @end) and @half_width >= 0
 
 spec fn Leg.reaches(self, cell: Cell) -> Bool { reaches(@start, @end, @half_width, cell) }
 
@@ -183,7 +177,7 @@ fn Leg.touches(self, area: Rectangle) -> Bool {
   }
 
   if area.is_within(@half_width, @start) or area.is_within(@half_width, @end) { return true }
-  @length > 0 and (@passes_near_corner(area) or @crosses(area))
+  @start != @end and (@passes_near_corner(area) or @crosses(area))
 }
 
 fn Leg.passes_near_corner(self, area: Rectangle) -> Bool {
@@ -255,6 +249,36 @@ fn Leg.progress_to(self, block: Block) -> i128 {
   @run.dot(center.minus(@start))
 }
 
+// ## Distances along
+// A leg's true length is seldom a whole number of anything. Rounding it down to centimeters is
+// close enough for the leg that a cell is on. But a request can hold some 16,000 legs, whose sum
+// could then be 160 m short. So the earlier legs are added up in micrometers, which leaves their
+// sum less than 2 cm short.
+
+const micrometers_per_cm = 10_000
+
+// The legs of a route that have been passed.
+type Odometer { passed_um: Int = 0 }
+
+// This is the file's only floating point. It affects no cell and no depth.
+fn Odometer.pass(edit self, leg: Leg) {
+  length_um = F64(Int(leg.run.dot(leg.run))).sqrt() * F64(micrometers_per_cm)
+  @passed_um += (length_um.to_int() else panic("it's on the grid"))
+}
+
+// The whole meters along the route, at that progress on the leg after those that have been passed.
+// A cell that lies beyond an end of its leg is passed at that end.
+fn Odometer.along_m(self, leg: Leg, progress: i128) -> Int {
+  passed_cm = @passed_um / micrometers_per_cm
+  on_leg_cm = if leg.length_cm == 0 {
+    0
+  } else {
+    Int(progress / leg.length_cm).clamp(0, leg.length_cm)
+  }
+
+  (passed_cm + on_leg_cm) / 100
+}
+
 // ## Scanning
 
 // `along_m` is the distance along the route at which the cell's center is abeam, in whole meters.
@@ -273,7 +297,7 @@ pub type Scan {
   corridor: Corridor,
   leg_index: Int = 0,
   leg: Leg,
-  earlier_legs_um: Int = 0,
+  odometer: Odometer = Odometer {},
   candidates: Heap<Candidate> = Heap(),
 }
 
@@ -316,17 +340,11 @@ fn Scan.begin_next_leg(edit self) -> Bool {
   }
 
   if @leg_index + 1 == @corridor.leg_count() { return false }
-  @earlier_legs_um += @leg.length_um()
+  @odometer.pass(@leg)
   @leg_index += 1
   @leg = @corridor.leg(@leg_index)
   @consider(@leg.bounds())
   true
-}
-
-// A cell that lies beyond an end of its leg is passed at that end.
-fn Scan.along_m(self, progress: i128) -> Int {
-  on_leg = if @leg.length == 0 { 0 } else { Int(progress / @leg.length).clamp(0, @leg.length) }
-  (@earlier_legs_um / micrometers_per_cm + on_leg) / 100
 }
 
 pub Scan is Iterator {
@@ -348,8 +366,10 @@ pub Scan is Iterator {
         return none
       }
 
-      (one, other) = earliest.block.halves()
-        else return Passing { cell: earliest.block.first, along_m: @along_m(earliest.progress) }
+      (one, other) = earliest.block.halves() else {
+        along_m = @odometer.along_m(@leg, earliest.progress)
+        return Passing { cell: earliest.block.first, along_m }
+      }
 
       @consider(one)
       @consider(other)
