@@ -1,25 +1,21 @@
 # Least Depth Along Passage
-A sounding database server. Hydrographers load depth surveys, review where each would make the water
-deeper, and commit it. One that turns out wrong can be withdrawn or replaced. Anyone can ask for the
-shallowest known point in a corridor, for every least depth and unsurveyed gap along it, or for just
-the places that may be too shallow for a ship.
-
-    stet build
-    export TOKEN=$(od -An -N16 -tx1 /dev/urandom | tr -d ' ')
-    TOKENS=ann:$TOKEN tmp/main --listen 127.0.0.1:7400 --data data
-
-`TOKENS` lists who may load, review and withdraw, as `NAME:TOKEN,…`. There's no TLS, so use a tunnel
-beyond a network that you trust.
-
-Data that's cut short after a crash can open with commits missing. To copy the data safely, stop the
-server with `SIGTERM`, wait for it to exit with 0, and then copy the whole folder. If that copy is
-cut short, the server refuses to open it.
+This is a sounding database server, which tells a pilot how shallow the water along a route may be.
+Hydrographers load depth surveys, review where each would make the water deeper, and commit it. One
+that turns out wrong can be withdrawn or replaced. The server decides which of the overlapping
+surveys still count. Anyone can then ask for the shallowest known point in a corridor, for every
+least depth and unsurveyed gap along it, or for just the places that may be too shallow for a ship.
 
 ## An example
-Connect with any TCP client, such as `nc`, and type the lines marked `>`, with your token. A multibeam
-survey made on 1.2 m of tide replaces part of a lead-line survey.
+Build the server, and start it on a new data folder. This token is only for trying it out.
 
-    > AUTH $TOKEN
+    stet build
+    TOKENS=ann:0123456789abcdef0123456789abcdef tmp/main --listen 127.0.0.1:7400 --data tmp/example
+
+In another terminal, connect with any TCP client, such as `nc 127.0.0.1 7400`. Type what follows each
+`>`, and send no blank lines. A multibeam survey made on 1.2 m of tide supersedes part of a lead-line
+survey, and a pilot then asks about the water within 4 m of a route from (5, 5) to (35, 5).
+
+    > AUTH 0123456789abcdef0123456789abcdef
     OK
     > BEGIN lead-line 1931-06-02 C 0
     OK
@@ -66,46 +62,173 @@ survey made on 1.2 m of tide replaces part of a lead-line survey.
     UNKNOWN 30 30 0
     OK end
 
+The shallowest known point is 7.40 m deep and 20 m along the route, and nobody has surveyed the last
+cell. The lead line's 3.10 m no longer counts, as the review warned.
+
+## Running it
+`TOKENS` lists who may load, review and withdraw, as `NAME:TOKEN,…`. This prints a new token:
+
+    od -An -N16 -tx1 /dev/urandom | tr -d ' '
+
+There's no TLS, so use a tunnel beyond a network that you trust.
+
+The surveys are kept in the folder that `--data` names, which is `data` by default. Data that's cut
+short after a crash can open with commits missing. To copy the data safely, stop the server with
+`SIGTERM`, wait for it to exit with 0, and then copy the whole folder. If that copy is cut short, the
+server refuses to open it.
+
 ## What counts
-The sea is divided into 10 m cells, on one flat grid such as a UTM zone. A survey *surveys* a cell
-if it both covers it and has a sounding in it. It then supersedes that cell's soundings from earlier
-surveys of the same or poorer quality. A cell's least depth is the shallowest sounding that's left.
-A cell that nothing surveys is unknown, even if it has a sounding. A withdrawn survey is kept for the
-record, and its name stays taken, but every depth and gap is as if it had never been committed.
+The sea is divided into 10 m cells, on one flat grid such as a UTM zone. The server knows no map
+projections, so all surveys and routes have to use the same one.
+
+A survey *surveys* a cell if it both covers it and has a sounding in it. It then supersedes that
+cell's soundings from surveys of an earlier date and of the same or poorer quality. Nothing else
+supersedes a sounding, so two surveys of the same day both count. A cell's least depth is the
+shallowest sounding that's left, even if that's a *spot* sounding, outside its survey's coverage.
+
+A cell that nothing surveys is unknown, even if it's covered or has a sounding. So a sparse survey
+leaves unknown cells between its soundings.
+
+A withdrawn survey is kept for the record, and its name stays taken, but every depth and gap is as if
+it had never been committed.
 
 ## The protocol
 A request is one line of words. Its reply is any number of rows, and then one line that begins with
-`OK` or `ERR reason`. src/rejection.stet lists the reasons, apart from `busy` and `too_long`, which
-close the connection. All lengths are in meters, with up to two decimals. A client may send ahead of
-its replies, but has to read them as it goes. Once a megabyte or so is unread the server stops
-reading, and a minute later it closes the connection. A minute's pause in the middle of a line also
-closes it, with no `ERR`.
-
-| After `AUTH token` | |
-|-|-|
-| `BEGIN name date quality offset` | Opens a load. The qualities, best first, are A1, A2, B, C and D. The offset is **added** to each depth, so it's negative if the water stood above the common level. |
-| `BEGIN … REPLACES old` | Opens a load that corrects a committed survey, and whose quality is no poorer. `old` counts until the replacement's `COMMIT` withdraws it, under the same revision. If it has been withdrawn by then, the replacement's `REVIEW` and `COMMIT` get `ERR not_committed`. |
-| `COVER west south east north` | Adds a rectangle of whole cells to the coverage. |
-| `SOUND east north depth …` | Adds soundings, and keeps the shallowest in each cell. A negative depth dries. |
-| `SUBMIT`, `ROLLBACK` | Ends the load. `SUBMIT` saves it as pending, and it doesn't count yet. After any `ERR` in a load, it can't be submitted. |
-| `REVIEW name` | Opens a cursor of `DEEPER cell before after`, where those are soundings. Any connection can review. A replacement's review gives the net effect, in the form below. Its `OK` ends with `hidden=H` if there are H cells where the survey's own sounding is shallower than the least depth that the cell would have. Those soundings would be superseded as they arrive, so **check the survey's date.** |
-| `REVIEW WITHOUT name` | The same for withdrawing a committed survey. It answers `OK revision=R deeper=D lost=L`, and also has `LOST cell sounding` for each cell that would be left with no sounding. Rows go from west to east, and then from south to north. |
-| `COMMIT name revision` | Makes a pending survey count. Pass the revision from `REVIEW` or `SUBMIT`. It's refused as `stale` if a survey with a sounding in one of the same cells has been committed or withdrawn since. For a replacement, those are the cells of both surveys. |
-| `WITHDRAW name revision` | Makes a committed survey stop counting, **for good**. Pass the revision from `REVIEW WITHOUT`. It's refused as `stale` in the same way, or if the revision is from before the survey's commit. Withdrawing a replacement doesn't bring `old` back. |
-| `DISCARD name` | Removes a pending survey. It goes by name alone, so check `SURVEYS` before repeating one. |
-| `SURVEYS` | Lists the `COMMITTED`, `PENDING` and `WITHDRAWN` surveys. A replacement's row ends with `replaces=old`. Check it if a write got no reply, or `ERR unsure`. It first waits for any write that the server has begun to save. |
-
-| For anyone | |
-|-|-|
-| `LEAST half-width east north …` | Gives `SHALLOWEST along cell sounding`, if there's any sounding, and counts the cells. **Unless `unknown=0`, the corridor may be shallower.** |
-| `ROUTE half-width east north …` | Opens a cursor of `DEPTH along cell sounding` and `UNKNOWN along cell [sounding]`, for each cell that the corridor touches, in order along the route. |
-| `ROUTE … NEEDS depth` | The same, without the `DEPTH` rows of `depth` or more. **Every `UNKNOWN` row stays,** even if its sounding is deep. `depth` is below the common level, so work in your own tide and clearance. It may be zero or negative. |
-| `FETCH count` | Gives up to 10,000 rows, and `OK more` or `OK end`. Once it has left out a million cells under `NEEDS`, it answers `OK more` with the rows that it has, even none, and the next goes on from there. **Only `OK end` means that the whole route has been checked.** A cursor doesn't see later changes, and any `ERR` closes it. |
-| `CELL east north` | Gives that cell's `DEPTH` or `UNKNOWN`, and each survey's sounding as `COUNTS` or `SUPERSEDED`. Those end with `covered` or `spot`, and then `by=survey` if it's superseded. Each withdrawn survey's sounding follows, as `WITHDRAWN`. |
+`OK` or `ERR`. All lengths are in meters, with up to two decimals. The database's *revision* goes up
+by one with each change.
 
 In a row, *along* is whole meters along the route, *cell* is its southwest corner, and *sounding* is
 `depth east north survey date quality`. A row's date and quality are its sounding's, and `CELL` shows
 what covers the cell.
+
+A client may send ahead of its replies, but has to read them as it goes. Once a megabyte or so is
+unread the server stops reading, and a minute later it closes the connection. That's a few hundred
+thousand `OK`s, so a large load that's sent all at once needs many soundings on each line. Ten silent
+minutes, or a minute's pause in the middle of a line, also close the connection, with no `ERR`.
+
+### Asking about depths
+Anyone may send these.
+
+| Request | What it does |
+|-|-|
+| `LEAST half-width east north …` | Gives the shallowest known point in a corridor. |
+| `ROUTE half-width east north …` | Opens a cursor of all the cells in a corridor. |
+| `ROUTE … NEEDS depth` | Opens a cursor of those that may be too shallow. |
+| `FETCH count` | Gives the cursor's next rows, up to 10,000. |
+| `CELL east north` | Explains one cell's depth. |
+
+`LEAST` gives `SHALLOWEST along cell sounding`, if there's any sounding, and counts the surveyed and
+the unknown cells. **Unless `unknown=0`, the corridor may be shallower.**
+
+`ROUTE` has a row for each cell that the corridor touches, in order along the route. That's
+`DEPTH along cell sounding` or `UNKNOWN along cell [sounding]`. With `NEEDS`, it leaves out the
+`DEPTH` rows of that depth or more. **Every `UNKNOWN` row stays,** even if its sounding is deep. The
+depth is below the common level, so work in your own tide and clearance. It may be zero or negative.
+
+`FETCH` ends with `OK more` or `OK end`. **Only `OK end` means that the whole route has been
+checked.** Once a fetch has left out a million cells under `NEEDS`, it answers `OK more` with the rows
+that it has, even none, and the next goes on from there. A connection has one cursor, which a `ROUTE`
+or a `REVIEW` replaces and any `ERR` closes. A cursor doesn't see later changes.
+
+`CELL` gives the cell's `DEPTH` or `UNKNOWN`, and then each committed survey's sounding as `COUNTS` or
+`SUPERSEDED`. Those end with `covered` or `spot`, and then `by=survey` if it's superseded. Each
+withdrawn survey's sounding follows, as `WITHDRAWN`.
+
+### Loading a survey
+These, and all the requests that follow, need `AUTH token` first.
+
+| Request | What it does |
+|-|-|
+| `BEGIN name date quality offset` | Opens a load. |
+| `COVER west south east north` | Adds a rectangle of whole cells to the coverage. |
+| `SOUND east north depth …` | Adds soundings, and keeps the shallowest in each cell. |
+| `SUBMIT` | Ends the load, and saves the survey as pending. It doesn't count yet. |
+| `ROLLBACK` | Ends the load, and saves nothing. |
+
+The qualities, best first, are A1, A2, B, C and D. The offset is **added** to each depth, so it's
+negative if the water stood above the common level. A negative depth dries.
+
+After any `ERR` in a load, it can't be submitted. `SUBMIT` ends the load even if it's refused, and a
+load that isn't submitted ends with its connection.
+
+### Reviewing and committing
+| Request | What it does |
+|-|-|
+| `REVIEW name` | Opens a cursor of the cells that a pending survey would make deeper. |
+| `COMMIT name revision` | Makes a pending survey count. |
+| `DISCARD name` | Removes a pending survey. |
+| `SURVEYS` | Lists the `COMMITTED`, `PENDING` and `WITHDRAWN` surveys. |
+
+A review needn't come from the connection that loaded the survey. It answers
+`OK revision=R deeper=D`, and its rows are `DEEPER cell before after`, where those are soundings. They
+go from west to east, and then from south to north.
+
+That `OK` ends with `hidden=H` if there are H cells where the survey's own sounding is shallower than
+the least depth that the cell would have. Those soundings would be superseded as they arrive, so
+**check the survey's date.**
+
+Give `COMMIT` the revision from `REVIEW` or `SUBMIT`. It's refused as `stale` if a survey with a
+sounding in one of the same cells has been committed or withdrawn since.
+
+`DISCARD` goes by name alone, so check `SURVEYS` before repeating one. Check it too if a write got no
+reply, or `ERR unsure`. `SURVEYS` first waits for any write that the server has begun to save.
+
+### Correcting a committed survey
+| Request | What it does |
+|-|-|
+| `REVIEW WITHOUT name` | Opens a cursor of the cells that withdrawing a survey would deepen or empty. |
+| `WITHDRAW name revision` | Makes a committed survey stop counting, **for good**. |
+| `BEGIN … REPLACES old` | Opens a load that will take a committed survey's place. |
+
+`REVIEW WITHOUT` answers `OK revision=R deeper=D lost=L`. Among its `DEEPER` rows, it has
+`LOST cell sounding` for each cell that would be left with no sounding. Give its revision to
+`WITHDRAW`, which is refused as `stale` just as a commit is, or if the revision is from before the
+survey's commit.
+
+A replacement's quality can't be poorer than the old survey's. The old survey counts until the
+replacement's `COMMIT` withdraws it, under the same revision. If it has been withdrawn by then, the
+replacement's `REVIEW` and `COMMIT` get `ERR not_committed`.
+
+A replacement's `REVIEW` gives the net effect, with `lost` and `LOST` as above, and a change in the
+cells of either survey makes it stale. Its row in `SURVEYS` ends with `replaces=old`. Withdrawing a
+replacement doesn't bring the old survey back.
+
+### Errors
+`ERR` is followed by one of these reasons, and then an explanation for people to read. The first four
+also close the connection.
+
+| Reason | What it means |
+|-|-|
+| `busy` | The server has no room for another connection. |
+| `too_long` | The line has more than 64 KiB. |
+| `command` | The line is blank, or doesn't begin with a command. |
+| `denied` | The token isn't accepted. |
+| `sign_in` | The request needs `AUTH` first. |
+| `arguments` | The command has the wrong number of arguments, or one is misplaced. |
+| `bad_name` | A name has to be 1 to 64 lower-case letters, digits, dots, hyphens and underscores. |
+| `bad_date` | A date has to be a real one, written YYYY-MM-DD. |
+| `bad_quality` | A quality has to be A1, A2, B, C or D. |
+| `bad_position` | A coordinate has to be whole centimeters, and within 10,000 km of 0. |
+| `bad_depth` | A depth or an offset has to be whole centimeters, and within 12,000 m of 0. |
+| `bad_width` | A half width has to be whole centimeters, from 0 to 10 km. |
+| `bad_block` | Coverage has to be in multiples of 10 m, and can't be empty. |
+| `bad_count` | A fetch has to be for 1 to 10,000 rows. |
+| `bad_revision` | A revision has to be a whole number, with no sign. |
+| `too_large` | The corridor may have over 20 million cells, so split it or use `ROUTE`. |
+| `no_cursor` | No cursor is open. |
+| `exists` | A pending, committed or withdrawn survey already has that name. |
+| `future` | The survey's date hasn't come yet anywhere on Earth. |
+| `poorer` | The replacement's quality is poorer than the old survey's. |
+| `loading` | A load is already open, so send `SUBMIT` or `ROLLBACK` first. |
+| `no_load` | No load is open, so send `BEGIN` first. |
+| `spoiled` | A request was refused during this load, so it can't be submitted. |
+| `too_many_cells` | The survey would cover over a million cells, or have soundings in that many. |
+| `no_soundings` | The survey has no soundings. |
+| `not_pending` | No survey of that name is waiting to be committed. |
+| `not_committed` | No survey of that name is committed, or it has been withdrawn. |
+| `stale` | The revision is out of date for this survey, or hasn't come yet, so review it again. |
+| `not_saved` | The change couldn't be saved, and nothing was done. |
+| `unsure` | The change may or may not have been saved, so check `SURVEYS`. |
 
 ## What's proved
 Here a committed survey is one that hasn't been withdrawn.
