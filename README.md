@@ -231,17 +231,14 @@ also close the connection.
 | `unsure` | The change may or may not have been saved, so check `SURVEYS`. |
 
 ## What's proved
-Here a committed survey is one that hasn't been withdrawn.
-
-The proofs cover the functions that work out each answer. **The code between those and the client is
-only tested.** It reads a request and its numbers, passes them to the right function with the current
-state, takes a `FETCH`'s rows from the cursor, and writes and sends the reply.
+These hold for every input to the functions that work out each answer. The code between those and
+the client is only tested, as the next section says. Here a committed survey is one that hasn't been
+withdrawn.
 
 - **Thinning.** Adding a sounding to a load keeps the shallower one in its cell. A cell's least depth
   is a committed sounding that counts, and none that counts is shallower.
 - **Poorer surveys.** A sounding counts unless a later survey that's at least as good surveys its
-  cell. So it still counts after a poorer survey is committed, even as a replacement. The order of
-  the five qualities is only tested.
+  cell. So it still counts after a poorer survey is committed, even as a replacement.
 - **Unknown water.** `CELL` and `ROUTE` judge a cell on every committed survey that has a sounding in
   it, and on nothing else. It's unknown exactly when none of those covers it. `COVER` adds just the
   water between its corners.
@@ -251,38 +248,32 @@ state, takes a `FETCH`'s rows from the cursor, and writes and sends the reply.
 - **Corridors.** Without `NEEDS`, a route's cursor doesn't end until it has given every cell that's
   within the half width of any point of the route. `LEAST` gives a sounding that counts, none that
   counts in those cells is shallower, and it reports `unknown=0` only if they've all been surveyed.
-  It's only tested that no other cells are included, and that their order and exact counts are right.
-  Distances along are only tested too, to be within 10 cm before they're rounded down.
 - **The depth needed.** With `NEEDS`, the cursor doesn't end until it has given each of those cells
   that's unknown, or has a shallower sounding that counts. It gives no surveyed cell that's deep
-  enough, and each row has its cell's true least depth. It's only tested that the rows have the same
-  order and distances as without `NEEDS`, that a cell still comes once for each leg, and that `FETCH`
-  counts only the rows that it gives.
-- **The work of a fetch.** One `FETCH` looks at no more than a million cells beyond its count. That it
-  stops at exactly its millionth left-out cell is only tested.
+  enough, and each row has its cell's true least depth.
+- **Fetches.** One `FETCH` looks at no more than a million cells beyond its count. A cursor's copy of
+  the database has all the commits and withdrawals, and no pending survey.
 - **Reviews.** If a commit or a withdrawal is accepted with a review's revision, the cells that get
   deeper or are left with no sounding are exactly those that the review found, with the depths that it
   found. That holds whatever was saved in between. A cell isn't listed just for becoming known or
   unknown. The cursor doesn't end until it has given a row for each listed cell. It works each row out
-  again, and checks as it runs that the cell still belongs on the list. The rows' depths and order,
-  the `deeper` and `lost` counts and which sounding is shown on a tie are only tested.
+  again, and checks as it runs that the cell still belongs on the list.
 - **Hidden soundings.** If a commit is accepted with a review's revision, `hidden` was exactly the
   number of cells where the survey's sounding is then shallower than every sounding that counts. That
   too holds whatever was saved in between.
 - **Changes.** A submit, a commit, a discard or a withdrawal acts on one whole survey under a new
-  revision, and changes no other, except that a replacement's commit also withdraws its survey.
+  revision, and changes no other, except that a replacement's commit also withdraws its survey. Once
+  committed, a survey is never altered or erased, and a withdrawal is never undone. Those two rules
+  are also checked at each change, as it runs.
 - **Refusals.** Committing a pending survey, or withdrawing a committed one, is turned down exactly
-  when one of these is so. Which `ERR` is given, and when `BEGIN` and `REVIEW` refuse, are only tested.
+  when one of these is so:
   - The revision given hasn't come yet, or is from before the survey's submit (for a withdrawal, its
     commit).
   - Since that revision, a survey with a sounding in one of the same cells was committed or withdrawn.
   - It's the commit of a replacement that's poorer than the old survey, or the old survey couldn't be
     withdrawn with that revision.
-- Once committed, a survey is never altered or erased, and a withdrawal is never undone. That's also
-  checked at each change, as it runs.
-- No survey is saved, withdrawn or reviewed for a connection until the token check has accepted it.
-  The check itself is only tested.
-- A cursor's copy of the database has all the commits and withdrawals, and no pending survey.
+- **Signing in.** No survey is saved, withdrawn or reviewed for a connection until the token check has
+  accepted it.
 
 The proofs take the store's word for what it holds, and don't rule out a panic or an endless loop.
 Overflows and ranges are checked as the server runs, and a failed check ends that connection. The
@@ -290,25 +281,36 @@ proofs about reviews, withdrawn surveys and poorer commits suppose that each sur
 own name. That's proved of a new database and kept by every change, but isn't checked when older data
 is opened.
 
-The rest is only tested:
-- That the whole server's rows match a plain list of soundings (src/scenes/model.tests), and that whole
-  routes match a second method of finding their cells.
-- Which of a cell's soundings `CELL` lists as superseded, and by what, and which as withdrawn. What
-  `SURVEYS` lists and the log says.
-- That a refused request spoils a load and closes a cursor, and that a cursor outlasts later changes.
-- That `SUBMIT`, `COMMIT`, `DISCARD` and `WITHDRAW` happen whole or not at all, and last once they're
-  confirmed, through crashes, power failures, full disks and failed syncs, and that `SURVEYS` waits
-  for them. That `SURVEYS` is answered the first time when memory is tight (test/surveys_listed_in_tight_memory.py and
-  test/reads_answered_as_memory_fills.py).
-- Clients that act at once, a cell with a long history, and the largest surveys and corridors
-  (test/largest.py and test/largest_correction.py).
-- That other clients are served while a few fetches pass deep water (test/deep_water.py), and
-  that those whose clients have gone free their places (test/departed_clients_free_their_places.py).
-- That a route gives the same rows, and then `OK end`, however its fetches are cut up
-  (test/long_fetches.py).
-- That data from before surveys could be withdrawn still opens (test/old_data.py).
-- That a full server answers all the clients that it let in (test/crowd.py), and that open cursors
-  don't keep discarded surveys in memory (test/discarded.py and test/discard_frees_a_reviewed_survey.py).
+## What's only tested
+**The code between the proved functions and the client is only tested.** It reads a request and its
+numbers, checks a token, calls the right function with the current state, takes a `FETCH`'s rows from
+the cursor, and writes and sends the reply. The tests compare the whole server's rows with a plain
+list of soundings, and whole routes with a second method of finding their cells. These are only
+tested too:
+
+- **Qualities.** The five are in the right order.
+- **Corridors.** A corridor has no cells but those that it touches, and their order and exact counts
+  are right. A distance along is within 10 cm before it's rounded down.
+- **The depth needed.** The rows have the same order and distances as without `NEEDS`, and a cell
+  still comes once for each leg.
+- **Fetches.** A `FETCH` counts only the rows that it gives, and stops at exactly its millionth
+  left-out cell. A route gives the same rows, and then `OK end`, however its fetches are cut up. A
+  cursor outlasts later changes.
+- **Reviews.** The rows have the right depths and order, and show the right sounding on a tie. The
+  `deeper` and `lost` counts are right.
+- **Refusals.** The right `ERR` is given, and `BEGIN` and `REVIEW` refuse when they should. A refused
+  request spoils a load and closes a cursor.
+- **Records.** `CELL` lists the right soundings as superseded or withdrawn, and names what superseded
+  them. `SURVEYS` and the log say what happened.
+- **Saving.** `SUBMIT`, `COMMIT`, `DISCARD` and `WITHDRAW` happen whole or not at all, and last once
+  they're confirmed, through crashes, power failures, full disks and failed syncs. `SURVEYS` waits for
+  them. Data from before surveys could be withdrawn still opens.
+- **Many clients.** Clients can act at once, and a full server answers all those that it let in.
+  Others are served while a few fetches pass deep water, and a fetch whose client has gone frees its
+  place.
+- **Size and memory.** The largest surveys and corridors work, as does a cell with a long history.
+  `SURVEYS` is answered the first time when memory is tight. Open cursors don't keep discarded surveys
+  in memory.
 
 ## Sizes
 A survey may have a million cells (100 km²), which take about 130 MB of memory once saved, or twice
@@ -331,10 +333,21 @@ The server lets in one client for each 2 MB of its memory, which `STET_MEMORY` s
 rest `ERR busy`.
 
 ## The code
-- **main** starts the server, **talk** handles a connection, **protocol** parses requests and **rows**
-  writes replies.
-- **load** is the transaction that builds a **survey** on the **grid**, and **state** saves surveys.
-- **supersession** decides what counts in a cell, and **review** finds what gets deeper, lost or
-  hidden.
-- **corridor** finds a route's cells, for a **cursor** or a **summary**. **proofs/corridor** shows
-  why it misses none.
+The modules are in src/.
+- **main** starts the server, **talk** handles a connection and **protocol** parses its requests.
+  **rows** writes the rows and counts of a reply, and **rejection** has the reasons for refusing one.
+- **load** is the transaction that builds a **survey** on the **grid**.
+- **state** holds the saved surveys. Its parts in state/ index them, read them and change them.
+- **supersession** decides what counts in a cell.
+- **review** reports on a proposed change. The modules in review/ work out the change's effect on a
+  cell, what gets deeper or lost, what's hidden, and the listing that a cursor keeps.
+- **corridor** finds a route's cells, for a **cursor** or a **summary**.
+- proofs/ has the longer proofs about the corridor, the state and reviews.
+
+A module's own tests lie beside it. Those in src/scenes/ run the whole server on a simulated network
+and disk, with a file for each topic, and office.tests there compares it with a plain model. The
+scripts in test/ run the built server, for its memory, its load and the largest requests. To run all
+the checks:
+
+    stet prove --thorough
+    stet test --thorough --scripts
